@@ -1,0 +1,63 @@
+// Ordered dithering onto the 3-3-2 framebuffer. The arithmetic is all in integers, so it's exact.
+import ./frame { Frame }
+import ./matrix { Matrix }
+import ./pixel { Channel, Levels, Pixel, pack, unpack }
+
+// Returns the level for one channel of a pixel, under a matrix entry that is one of `count`.
+fn quantize(intensity: u8, channel: Channel, entry: Int, count: Size) -> Int {
+  require 0 <= entry < count
+  claim result == exact_level(intensity, channel, entry, count)
+  claim 0 <= result <= channel.top
+  claim is_within_a_step(result, intensity, channel)
+
+  position = Int(intensity) * channel.top  // In 255ths of a step.
+  below = position / 255
+  reaches_next = 2 * count * (position % 255) + 255 * (2 * entry + 1) >= 2 * count * 255
+  if reaches_next { below + 1 } else { below }
+}
+
+// The intensity in steps, plus the threshold, rounded down:
+// ⌊intensity × top / 255 + (entry + ½) / count⌋.
+pub spec fn exact_level(intensity: u8, channel: Channel, entry: Int, count: Int) -> Int {
+  if count <= 0 { return 0 }
+  (2 * count * intensity * channel.top + 255 * (2 * entry + 1)) / (2 * count * 255)
+}
+
+// Compares level / top with intensity / 255. It's strict, so an intensity that is exactly a level,
+// such as black or white, has to stay there.
+pub spec fn is_within_a_step(level: Int, intensity: u8, channel: Channel) -> Bool {
+  -255 < 255 * level - intensity * channel.top < 255
+}
+
+fn dither_pixel(pixel: Pixel, entry: Int, count: Size) -> u8 {
+  require 0 <= entry < count
+  claim every channel: Channel {
+    unpack(result).level(channel) == exact_level(pixel.intensity(channel), channel, entry, count)
+      and is_within_a_step(unpack(result).level(channel), pixel.intensity(channel), channel)
+  }
+
+  pack(Levels {
+    red: quantize(pixel.red, :red, entry, count),
+    green: quantize(pixel.green, :green, entry, count),
+    blue: quantize(pixel.blue, :blue, entry, count),
+  })
+}
+
+// Returns the framebuffer's rows, with a packed byte for each pixel.
+pub fn dither(frame: Frame, matrix: Matrix) -> List<List<u8>> {
+  claim result.size == frame.rows.size
+  claim every row in result { row.size == frame.width }
+  claim every y in 0..frame.rows.size, x in 0..frame.width, channel: Channel {
+    is_within_a_step(
+      unpack(result[y][x]).level(channel),
+      frame.rows[y][x].intensity(channel),
+      channel,
+    )
+  }
+
+  List.filled_by(frame.height(), y => {
+    List.filled_by(frame.width, x => {
+      dither_pixel(frame.rows[y][x], matrix.entry_at(x, y), matrix.entries.size)
+    })
+  })
+}
