@@ -55,6 +55,15 @@ pub fn dither(frame: Frame, matrix: Matrix) -> List<List<u8>> {
     )
   }
 
+  claim every y in 0..frame.rows.size, x in 0..frame.width, channel: Channel {
+    unpack(result[y][x]).level(channel) == exact_level(
+      frame.rows[y][x].intensity(channel),
+      channel,
+      matrix.entries[y % matrix.side * matrix.side + x % matrix.side],
+      matrix.entries.size,
+    )
+  }
+
   List.filled_by(frame.height(), y => {
     List.filled_by(frame.width, x => {
       dither_pixel(frame.rows[y][x], matrix.entry_at(x, y), matrix.entries.size)

@@ -20,3 +20,15 @@ test "a 1×1 matrix rounds to the nearest level" {
   nearest = (F64(intensity) / 255 * F64(channel.top)).round()
   expect F64(quantize(intensity, channel, 0, 1)) == nearest
 }
+
+test "a flat field keeps its average at every intensity" {
+  matrix = matrices.parse(each("0", "0 2 3 1", "6 8 4 / 1 0 3 / 5 2 7"))
+  channel = each(Channel.all)
+  for intensity in 0..256 {
+    row = "{intensity.hex(2).repeat(3)} ".repeat(12)
+    bytes = dither(frames.parse("{row}\n".repeat(6)), matrix).flat_map(line => line)
+    average = F64(bytes.sum(byte => unpack(byte).level(channel))) / 72
+    drift = average - F64(intensity * channel.top) / 255
+    expect drift.abs() < 0.5 / F64(matrix.entries.size)
+  }
+}
