@@ -1,0 +1,70 @@
+// The commands that a user types.
+import unicode
+import ./matrix as matrices { Matrix }
+import ./presets { Preset }
+
+pub table Verb | operands: Str | summary: Str {
+  load         | "FILE"        | "load a frame: rows of RRGGBB pixels between spaces"
+  show         | ""            | "print the frame again"
+  matrix       | "MATRIX"      | "choose the threshold matrix"
+  help         | ""            | "print this list"
+  quit         | ""            | "leave, as Ctrl-D does"
+}
+
+pub fn Verb.usage(self) -> Text { "{@name} {@operands}".trim_end() }
+
+pub type MatrixChoice = preset(Preset) | custom(Matrix)
+
+pub type Command = load(Text) | show | matrix(MatrixChoice) | help | quit
+
+pub type InvalidCommand = unknown_verb(Text) | unknown_matrix(Text) | bad_operands(Verb)
+
+pub InvalidCommand is Shown {
+  fn text(self) -> Text {
+    match self {
+      :unknown_verb(word) => "there's no command \"{word}\"; type help for a list"
+      :unknown_matrix(name) => "there's no matrix \"{name}\"; type help for a list"
+      :bad_operands(verb) => "usage: {verb.usage()}"
+    }
+  }
+}
+
+// Returns none for a blank line.
+pub fn parse(line: Str) -> Command? {
+  (word, operands) = first_word(line)
+  if word.is_empty() { return none }
+  verb = Verb.from_name(word) else fail InvalidCommand.unknown_verb(word)
+  if verb.operands.is_empty() != operands.is_empty() { fail InvalidCommand.bad_operands(verb) }
+
+  match verb {
+    :load => :load(operands)
+    :show => :show
+    :matrix => :matrix(parse_matrix(operands))
+    :help => :help
+    :quit => :quit
+  }
+}
+
+// Returns the first word and the rest, without the spaces around them.
+fn first_word(text: Str) -> (Str, Str) {
+  word = text.words().first() else ""
+  (word, text.trim().trim_prefix(word).trim())
+}
+
+fn is_name(text: Str) -> Bool { text.get(0) is some(first) and first.is_letter() }
+
+fn parse_matrix(text: Str) -> MatrixChoice {
+  if not is_name(text) { return :custom(matrices.parse(text)) }
+  :preset(Preset.from_name(text) else fail InvalidCommand.unknown_matrix(text))
+}
+
+pub fn help() -> Text {
+  verbs = Verb.all.map(verb => help_row(verb.usage(), verb.summary))
+  presets = Preset.all.map(preset => help_row(preset.name, preset.description))
+  custom = help_row("0 2 / 3 1", "a custom n×n matrix, with each of 0 to n²−1 once")
+  commands_table = unicode.format_table(verbs, [])
+  matrices_table = unicode.format_table(presets + [custom], [])
+  "{commands_table}\nA MATRIX is one of these:\n{matrices_table.trim_end()}"
+}
+
+fn help_row(name: Str, description: Str) -> List<Text> { ["", name, description] }

@@ -1,0 +1,22 @@
+test "spaces around the words don't matter, but those in a file's name are kept" {
+  expect parse(" \tload  my art.hex ") == :load("my art.hex")
+  expect parse(each("", " \t")) is none
+}
+
+test "a matrix is a name or its entries" {
+  expect parse("matrix dots") == :matrix(:preset(:dots))
+  expect parse("matrix 3 1 / 0 2") is some(:matrix(:custom(matrix)))
+    and matrix.entries == [3, 1, 0, 2]
+  expect parse("matrix bayer3") fails InvalidCommand.unknown_matrix("bayer3")
+  expect parse("matrix 0 1 1 2") fails matrices.InvalidMatrix.repeated(1)
+}
+
+test "a missing or extra operand is refused" {
+  expect parse("load") fails InvalidCommand.bad_operands(:load)
+  expect parse("show me") fails InvalidCommand.bad_operands(:show)
+  expect parse("paint") fails InvalidCommand.unknown_verb("paint")
+}
+
+test "any operands are read or refused" (verb: Verb, operands: Text) {
+  _ = parse("{verb.name} {operands}") catch _ {}
+}
