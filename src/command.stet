@@ -15,6 +15,20 @@ pub fn Verb.usage(self) -> Text { "{@name} {@operands}".trim_end() }
 
 pub type MatrixChoice = preset(Preset) | custom(Matrix)
 
+pub fn MatrixChoice.name(self) -> Text {
+  match self {
+    :preset(preset) => preset.name
+    :custom(matrix) => "custom {matrix.side}×{matrix.side}"
+  }
+}
+
+pub fn MatrixChoice.matrix(self) -> Matrix {
+  match self {
+    :preset(preset) => preset.matrix()
+    :custom(matrix) => matrix
+  }
+}
+
 pub type Command = load(Text) | show | matrix(MatrixChoice) | help | quit
 
 pub type InvalidCommand = unknown_verb(Text) | unknown_matrix(Text) | bad_operands(Verb)

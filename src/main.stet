@@ -1,15 +1,14 @@
-// The command line.
+// The command line, and the loop that reads commands.
 import cli
 import io
 import terminal
-import ./frame as frames
-import ./presets { Preset }
-import ./preview { Preview }
+import ./command as commands
+import ./session { Session }
 import ./view { Screen }
 
-// Previews a frame on a 3-3-2 framebuffer with ordered dithering.
+// Previews frames on a 3-3-2 framebuffer with ordered dithering. Type help for the commands.
 data Options {
-  file: cli.File,              // the frame to load
+  file: cli.File?,             // a frame to load first
   color: ColorChoice = :auto,  // whether to draw colored blocks, or else print numbers
 }
 
@@ -27,14 +26,46 @@ fn current_screen(color: ColorChoice) -> Screen {
   }
 }
 
-fn main() -> u8 {
-  options = cli.read<Options>("dither") catch e { return cli.report(e) }
-  frame = frames.parse(io.read_text(options.file.path())) catch e {
-    return io.report(2, "dither: {e}")
+type Outcome = done | refused | quit
+
+fn run_line(edit session: Session, line: Str, color: ColorChoice) -> Outcome {
+  {
+    command = commands.parse(line) else return :done
+    session.run(command, current_screen(color))
+    if command is :quit { :quit } else { :done }
+  } catch e {
+    io.print_error("dither: {e}")
+    :refused
+  }
+}
+
+// Runs every line of standard input, and returns 1 if any was refused, so that a script can tell.
+fn run_plain_lines(edit session: Session, color: ColorChoice) -> u8 {
+  var input = io.stdin(), exit_code: u8 = 0
+  while input.read_line() is some(line) {
+    match run_line(edit session, line.utf8_lossy(), color) {
+      :done => {}
+      :refused => exit_code = 1
+      :quit => break
+    }
   }
 
-  preview = Preview(frame, Preset.bayer4.matrix())
-  view.print_picture(preview, current_screen(options.color))
-  view.print_errors(preview)
-  0
+  exit_code
+}
+
+fn run(options: Options) -> u8 {
+  var session = Session()
+  if options.file is some(file) {
+    session.run(:load(file.text()), current_screen(options.color))
+  }
+
+  run_plain_lines(edit session, options.color)
+}
+
+fn main() -> u8 {
+  options = cli.read<Options>("dither") catch e { return cli.report(e) }
+  run(options) catch e {
+    io.print_error("dither: {e}")
+    2
+  }
 }

@@ -16,6 +16,7 @@ test "a frame prints as its bytes in a pipe, and then its errors" with scenarios
   with_tool(() => {
     expect run_command("gray.hex") == CommandResult {
       stdout: """
+        4×4, bayer4
         6d 92 6d 92
         92 6d 92 6d
         6d 92 6d 92
@@ -32,13 +33,61 @@ test "a frame prints as its bytes in a pipe, and then its errors" with scenarios
 
 test "with color, each pixel is a block of the color that the handheld shows" with scenarios {
   with_tool(() => {
-    expect run_command("flag.hex --color on").stdout.lines()[0]
+    expect run_command("flag.hex --color on").stdout.lines()[1]
       == "\u{1b}[0;38;2;255;0;0m██\u{1b}[0;38;2;0;0;170m██\u{1b}[0m"
   })
 }
 
-test "a file that can't be loaded ends the run" with scenarios {
+test "a file on the command line that can't be loaded ends the run" with scenarios {
   with_tool(() => {
-    expect run_command(each("bad.hex", "missing.hex")).exit_code == 2
+    expect run_command("missing.hex")
+      == CommandResult { exit_code: 2, stderr: "dither: \"missing.hex\": no such file or folder\n" }
+    expect run_command("bad.hex").stderr
+      == "dither: \"bad.hex\": line 1: pixel 1 isn't six hex digits, such as ff8000\n"
+  })
+}
+
+// Returns what the commands print, given that they all succeed.
+fn output(commands: Str) -> Text {
+  result = run_command("", input: commands)
+  expect result.stderr == "" and result.exit_code == 0
+  result.stdout
+}
+
+test "a matrix can be chosen before or after a frame is loaded" with scenarios {
+  with_tool(() => {
+    expect output("matrix nearest\n\nload gray.hex")
+      .starts_with("nearest\n4×4, nearest\n92 92 92 92\n")
+    expect output("load gray.hex\nmatrix 0 1 / 2 3")
+      .contains("4×4, custom 2×2\n6d 6d 6d 6d\n92 92 92 92\n")
+  })
+}
+
+test "a refused command changes nothing, and the run goes on" with scenarios {
+  with_tool(() => {
+    refused =
+      each("load bad.hex", "load missing.hex", "load .", "matrix 0 0 3 3", "matrix x", "paint")
+    setup = "load gray.hex\nmatrix dots"
+    result = run_command("", input: "{setup}\n{refused}\nshow")
+    expect result.exit_code == 1
+    expect result.stderr.lines().size == 1
+    expect result.stdout == output("{setup}\nshow")
+  })
+}
+
+test "there's nothing to show until a frame is loaded" with scenarios {
+  with_tool(() => {
+    expect run_command("", input: "show")
+      == CommandResult { exit_code: 1, stderr: "dither: no frame is loaded; type load FILE\n" }
+  })
+}
+
+test "nothing runs after quit" with scenarios {
+  with_tool(() => { expect output("quit\nhelp") == "" })
+}
+
+test "help lists the commands and the matrices" with scenarios {
+  with_tool(() => {
+    expect output("help").contains(each("load FILE", "bayer8", "custom"))
   })
 }
