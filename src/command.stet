@@ -1,14 +1,16 @@
 // The commands that a user types.
 import unicode
+import ./frame { Area, Length, Offset }
 import ./matrix as matrices { Matrix }
 import ./presets { Preset }
 
-pub table Verb | operands: Str | summary: Str {
-  load         | "FILE"        | "load a frame: rows of RRGGBB pixels between spaces"
-  show         | ""            | "print the frame again"
-  matrix       | "MATRIX"      | "choose the threshold matrix"
-  help         | ""            | "print this list"
-  quit         | ""            | "leave, as Ctrl-D does"
+pub table Verb | operands: Str            | summary: Str {
+  load         | "FILE"                   | "load a frame: rows of RRGGBB pixels between spaces"
+  show         | ""                       | "print the frame again"
+  matrix       | "MATRIX"                 | "choose the threshold matrix"
+  crop         | "X Y WIDTH HEIGHT | off" | "look at one part, counting from 0 0 at top left"
+  help         | ""                       | "print this list"
+  quit         | ""                       | "leave, as Ctrl-D does"
 }
 
 pub fn Verb.usage(self) -> Text { "{@name} {@operands}".trim_end() }
@@ -29,7 +31,7 @@ pub fn MatrixChoice.matrix(self) -> Matrix {
   }
 }
 
-pub type Command = load(Text) | show | matrix(MatrixChoice) | help | quit
+pub type Command = load(Text) | show | matrix(MatrixChoice) | crop(Area?) | help | quit
 
 pub type InvalidCommand = unknown_verb(Text) | unknown_matrix(Text) | bad_operands(Verb)
 
@@ -54,6 +56,8 @@ pub fn parse(line: Str) -> Command? {
     :load => :load(operands)
     :show => :show
     :matrix => :matrix(parse_matrix(operands))
+    :crop if operands == "off" => :crop(none)
+    :crop => :crop(some(parse_area(operands) else fail InvalidCommand.bad_operands(verb)))
     :help => :help
     :quit => :quit
   }
@@ -70,6 +74,16 @@ fn is_name(text: Str) -> Bool { text.get(0) is some(first) and first.is_letter()
 fn parse_matrix(text: Str) -> MatrixChoice {
   if not is_name(text) { return :custom(matrices.parse(text)) }
   :preset(Preset.from_name(text) else fail InvalidCommand.unknown_matrix(text))
+}
+
+fn parse_area(text: Str) -> Area? {
+  [x, y, width, height] = text.words().list() else return none
+  Area {
+    x: try Offset.of(try x.to_int()),
+    y: try Offset.of(try y.to_int()),
+    width: try Length.of(try width.to_int()),
+    height: try Length.of(try height.to_int()),
+  }
 }
 
 pub fn help() -> Text {

@@ -20,3 +20,10 @@ test "a missing or extra operand is refused" {
 test "any operands are read or refused" (verb: Verb, operands: Text) {
   _ = parse("{verb.name} {operands}") catch _ {}
 }
+
+test "a crop is a corner and a size of at least one pixel" {
+  expect parse("crop 0 2 3 4") == :crop(Area { x: 0, y: 2, width: 3, height: 4 })
+  expect parse("crop off") == :crop(none)
+  operands = each("", "1 2 3", "1 2 3 4 5", "-1 0 1 1", "0 -1 1 1", "0 0 0 1", "0 0 1 0", "0 0 1 x")
+  expect parse("crop {operands}") fails InvalidCommand.bad_operands(:crop)
+}

@@ -8,6 +8,25 @@ pub type Frame { pub readonly width: Size, pub readonly rows: List<List<Pixel>> 
 
 pub fn Frame.height(self) -> Size { @rows.size }
 
+pub type Length = Int where it >= 1
+pub type Offset = Int where it >= 0
+
+// A part of a frame. `x` and `y` are its top left pixel, counted from 0.
+pub data Area { x: Offset, y: Offset, width: Length, height: Length }
+
+pub fn Frame.whole_area(self) -> Area {
+  claim @contains(result)
+
+  Area { x: 0, y: 0, width: @width, height: @height() }
+}
+
+pub fn Frame.contains(self, area: Area) -> Bool {
+  claim result == (area.x + area.width <= @width and area.y + area.height <= @rows.size)
+  claim never panics
+
+  area.x <= @width - area.width and area.y <= @height() - area.height
+}
+
 pub type InvalidFrame =
   | empty
   | bad_pixel(line: Int, pixel: Int)

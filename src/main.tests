@@ -65,9 +65,18 @@ test "a matrix can be chosen before or after a frame is loaded" with scenarios {
 
 test "a refused command changes nothing, and the run goes on" with scenarios {
   with_tool(() => {
-    refused =
-      each("load bad.hex", "load missing.hex", "load .", "matrix 0 0 3 3", "matrix x", "paint")
-    setup = "load gray.hex\nmatrix dots"
+    refused = each(
+      "load bad.hex",
+      "load missing.hex",
+      "load .",
+      "matrix 0 0 3 3",
+      "matrix x",
+      "paint",
+      "crop 3 0 2 1",
+      "crop 0 4 1 1",
+      "crop 9223372036854775807 0 9223372036854775807 1",
+    )
+    setup = "load gray.hex\nmatrix dots\ncrop 1 1 2 2"
     result = run_command("", input: "{setup}\n{refused}\nshow")
     expect result.exit_code == 1
     expect result.stderr.lines().size == 1
@@ -77,7 +86,7 @@ test "a refused command changes nothing, and the run goes on" with scenarios {
 
 test "there's nothing to show until a frame is loaded" with scenarios {
   with_tool(() => {
-    expect run_command("", input: "show")
+    expect run_command("", input: each("show", "crop off"))
       == CommandResult { exit_code: 1, stderr: "dither: no frame is loaded; type load FILE\n" }
   })
 }
@@ -89,5 +98,31 @@ test "nothing runs after quit" with scenarios {
 test "help lists the commands and the matrices" with scenarios {
   with_tool(() => {
     expect output("help").contains(each("load FILE", "bayer8", "custom"))
+  })
+}
+
+// Returns what the last command prints.
+fn last_output(setup: Str, command: Str) -> Text {
+  output("{setup}\n{command}").trim_prefix(output(setup))
+}
+
+test "a crop keeps the pattern in place, and the errors are for that part alone" with scenarios {
+  with_tool(() => {
+    expect last_output("load gray.hex", "crop 1 0 1 1") == """
+      1×1 at 1,0 of 4×4, bayer4
+      92
+      error   mean  worst    bias
+      red    17.71  17.71  +17.71
+      green  17.71  17.71  +17.71
+      blue   42.00  42.00  +42.00
+
+      """
+  })
+}
+
+test "a crop is undone by crop off, a wider crop or a load" with scenarios {
+  with_tool(() => {
+    undo = each("crop off", "crop 0 0 4 4", "load gray.hex")
+    expect last_output("load gray.hex\ncrop 3 3 1 1", undo) == output("load gray.hex")
   })
 }

@@ -2,21 +2,26 @@
 import io
 import system
 import ./command as commands { Command, MatrixChoice }
-import ./frame as frames { Frame }
+import ./frame as frames { Area, Frame }
 import ./preview { Preview }
 import ./view { Screen }
 
-pub type Session { frame: Frame? = none, matrix: MatrixChoice = :preset(:bayer4) }
+// A frame, and the part of it that's being looked at.
+type Artwork { frame: Frame, area: Area }
+  claim @frame.contains(@area)
+
+pub type Session { artwork: Artwork? = none, matrix: MatrixChoice = :preset(:bayer4) }
 
 pub fn Session.new() -> Session { Session {} }
 
-pub type Refusal = no_frame | cannot_load(Text)
+pub type Refusal = no_frame | cannot_load(Text) | outside_frame(width: Size, height: Size)
 
 pub Refusal is Shown {
   fn text(self) -> Text {
     match self {
       :no_frame => "no frame is loaded; type load FILE"
       :cannot_load(message) => message
+      :outside_frame(width, height) => "that crop doesn't fit in the {width}×{height} frame"
     }
   }
 }
@@ -26,14 +31,18 @@ pub fn Session.run(edit self, command: Command, screen: Screen) {
 
   match command {
     :load(name) => {
-      @frame = read_frame(name)
+      @artwork = cropped(read_frame(name), none)
       @show_change(screen)
     }
     :matrix(choice) => {
       @matrix = choice
       @show_change(screen)
     }
-    :show => @show(@loaded_frame(), screen)
+    :crop(area) => {
+      @artwork = cropped(@loaded().frame, area)
+      @show_change(screen)
+    }
+    :show => @show(@loaded(), screen)
     :help => Console.print(commands.help())
     :quit => {}
   }
@@ -45,16 +54,28 @@ fn read_frame(name: Str) -> Frame {
   frames.parse(text) catch e { fail Refusal.cannot_load("\"{name}\": {e}") }
 }
 
-fn Session.loaded_frame(self) -> read Frame { @frame else fail Refusal.no_frame }
+fn cropped(take frame: Frame, crop: Area?) -> Artwork {
+  area = crop else frame.whole_area()
+  if not frame.contains(area) { fail Refusal.outside_frame(frame.width, frame.height()) }
+  Artwork { frame, area }
+}
+
+fn Artwork.describe(self) -> Text {
+  size = "{@frame.width}×{@frame.height()}"
+  if @area == @frame.whole_area() { return size }
+  "{@area.width}×{@area.height} at {@area.x},{@area.y} of {size}"
+}
+
+fn Session.loaded(self) -> read Artwork { @artwork else fail Refusal.no_frame }
 
 // Settings can be changed before there's a frame to show them on.
 fn Session.show_change(self, screen: Screen) {
-  if @frame is some(frame) { @show(frame, screen) } else { Console.print(@matrix.name()) }
+  if @artwork is some(artwork) { @show(artwork, screen) } else { Console.print(@matrix.name()) }
 }
 
-fn Session.show(self, frame: Frame, screen: Screen) {
-  preview = Preview(frame, @matrix.matrix())
-  Console.print("{frame.width}×{frame.height()}, {@matrix.name()}")
+fn Session.show(self, artwork: Artwork, screen: Screen) {
+  preview = Preview(artwork.frame, @matrix.matrix(), artwork.area)
+  Console.print("{artwork.describe()}, {@matrix.name()}")
   view.print_picture(preview, screen)
   view.print_errors(preview)
 }
