@@ -1,6 +1,7 @@
 // The commands that a user types.
 import unicode
 import ./frame { Area, Length, Offset }
+import ./gamma { Gamma }
 import ./matrix as matrices { Matrix }
 import ./presets { Preset }
 
@@ -9,6 +10,7 @@ pub table Verb | operands: Str            | summary: Str {
   show         | ""                       | "print the frame again"
   matrix       | "MATRIX"                 | "choose the threshold matrix"
   crop         | "X Y WIDTH HEIGHT | off" | "look at one part, counting from 0 0 at top left"
+  gamma        | "NUMBER"                 | "above 1 brightens, between 0 and 1 darkens"
   help         | ""                       | "print this list"
   quit         | ""                       | "leave, as Ctrl-D does"
 }
@@ -31,7 +33,14 @@ pub fn MatrixChoice.matrix(self) -> Matrix {
   }
 }
 
-pub type Command = load(Text) | show | matrix(MatrixChoice) | crop(Area?) | help | quit
+pub type Command =
+  | load(Text)
+  | show
+  | matrix(MatrixChoice)
+  | crop(Area?)
+  | gamma(Gamma)
+  | help
+  | quit
 
 pub type InvalidCommand = unknown_verb(Text) | unknown_matrix(Text) | bad_operands(Verb)
 
@@ -40,7 +49,7 @@ pub InvalidCommand is Shown {
     match self {
       :unknown_verb(word) => "there's no command \"{word}\"; type help for a list"
       :unknown_matrix(name) => "there's no matrix \"{name}\"; type help for a list"
-      :bad_operands(verb) => "usage: {verb.usage()}"
+      :bad_operands(verb) => "usage: {verb.usage()} ({verb.summary})"
     }
   }
 }
@@ -58,6 +67,7 @@ pub fn parse(line: Str) -> Command? {
     :matrix => :matrix(parse_matrix(operands))
     :crop if operands == "off" => :crop(none)
     :crop => :crop(some(parse_area(operands) else fail InvalidCommand.bad_operands(verb)))
+    :gamma => :gamma(parse_gamma(operands) else fail InvalidCommand.bad_operands(verb))
     :help => :help
     :quit => :quit
   }
@@ -85,6 +95,8 @@ fn parse_area(text: Str) -> Area? {
     height: try Length.of(try height.to_int()),
   }
 }
+
+fn parse_gamma(text: Str) -> Gamma? { Gamma.of(try text.to_float()) }
 
 pub fn help() -> Text {
   verbs = Verb.all.map(verb => help_row(verb.usage(), verb.summary))

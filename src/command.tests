@@ -27,3 +27,9 @@ test "a crop is a corner and a size of at least one pixel" {
   operands = each("", "1 2 3", "1 2 3 4 5", "-1 0 1 1", "0 -1 1 1", "0 0 0 1", "0 0 1 0", "0 0 1 x")
   expect parse("crop {operands}") fails InvalidCommand.bad_operands(:crop)
 }
+
+test "a gamma is a number above 0" {
+  expect parse("gamma 2.2") == :gamma(2.2)
+  operands = each("", "0", "-0", "-1", "1e-999", "1e999", "nan", "inf", "2 2", "2,2")
+  expect parse("gamma {operands}") fails InvalidCommand.bad_operands(:gamma)
+}

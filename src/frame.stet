@@ -8,6 +8,10 @@ pub type Frame { pub readonly width: Size, pub readonly rows: List<List<Pixel>> 
 
 pub fn Frame.height(self) -> Size { @rows.size }
 
+pub fn Frame.map(self, change: fn(Pixel) -> Pixel) -> Frame {
+  Frame { width: @width, rows: @rows.map(row => row.map(change)) }
+}
+
 pub type Length = Int where it >= 1
 pub type Offset = Int where it >= 0
 

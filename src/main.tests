@@ -16,7 +16,7 @@ test "a frame prints as its bytes in a pipe, and then its errors" with scenarios
   with_tool(() => {
     expect run_command("gray.hex") == CommandResult {
       stdout: """
-        4×4, bayer4
+        4×4, gamma 1, bayer4
         6d 92 6d 92
         92 6d 92 6d
         6d 92 6d 92
@@ -57,9 +57,9 @@ fn output(commands: Str) -> Text {
 test "a matrix can be chosen before or after a frame is loaded" with scenarios {
   with_tool(() => {
     expect output("matrix nearest\n\nload gray.hex")
-      .starts_with("nearest\n4×4, nearest\n92 92 92 92\n")
+      .starts_with("gamma 1, nearest\n4×4, gamma 1, nearest\n92 92 92 92\n")
     expect output("load gray.hex\nmatrix 0 1 / 2 3")
-      .contains("4×4, custom 2×2\n6d 6d 6d 6d\n92 92 92 92\n")
+      .contains("4×4, gamma 1, custom 2×2\n6d 6d 6d 6d\n92 92 92 92\n")
   })
 }
 
@@ -72,11 +72,12 @@ test "a refused command changes nothing, and the run goes on" with scenarios {
       "matrix 0 0 3 3",
       "matrix x",
       "paint",
+      "gamma 0",
       "crop 3 0 2 1",
       "crop 0 4 1 1",
       "crop 9223372036854775807 0 9223372036854775807 1",
     )
-    setup = "load gray.hex\nmatrix dots\ncrop 1 1 2 2"
+    setup = "load gray.hex\nmatrix dots\ngamma 2\ncrop 1 1 2 2"
     result = run_command("", input: "{setup}\n{refused}\nshow")
     expect result.exit_code == 1
     expect result.stderr.lines().size == 1
@@ -109,7 +110,7 @@ fn last_output(setup: Str, command: Str) -> Text {
 test "a crop keeps the pattern in place, and the errors are for that part alone" with scenarios {
   with_tool(() => {
     expect last_output("load gray.hex", "crop 1 0 1 1") == """
-      1×1 at 1,0 of 4×4, bayer4
+      1×1 at 1,0 of 4×4, gamma 1, bayer4
       92
       error   mean  worst    bias
       red    17.71  17.71  +17.71
@@ -124,5 +125,27 @@ test "a crop is undone by crop off, a wider crop or a load" with scenarios {
   with_tool(() => {
     undo = each("crop off", "crop 0 0 4 4", "load gray.hex")
     expect last_output("load gray.hex\ncrop 3 3 1 1", undo) == output("load gray.hex")
+  })
+}
+
+test "the errors are measured from the frame after its gamma" with scenarios {
+  with_tool(() => {
+    // 128 becomes 186, which is between red's levels of 182.14 and 218.57, and blue's of 170
+    // and 255.
+    expect last_output("load gray.hex\ncrop 0 0 1 1\nmatrix nearest", "gamma 2.2") == """
+      1×1 at 0,0 of 4×4, gamma 2.2, nearest
+      b6
+      error   mean  worst    bias
+      red     3.86   3.86   -3.86
+      green   3.86   3.86   -3.86
+      blue   16.00  16.00  -16.00
+
+      """
+  })
+}
+
+test "a gamma replaces the one before, so nothing is lost for good" with scenarios {
+  with_tool(() => {
+    expect last_output("load gray.hex\ngamma 0.01", "gamma 1") == output("load gray.hex")
   })
 }

@@ -3,6 +3,7 @@ import io
 import system
 import ./command as commands { Command, MatrixChoice }
 import ./frame as frames { Area, Frame }
+import ./gamma as gammas { Gamma }
 import ./preview { Preview }
 import ./view { Screen }
 
@@ -10,7 +11,11 @@ import ./view { Screen }
 type Artwork { frame: Frame, area: Area }
   claim @frame.contains(@area)
 
-pub type Session { artwork: Artwork? = none, matrix: MatrixChoice = :preset(:bayer4) }
+pub type Session {
+  artwork: Artwork? = none,
+  matrix: MatrixChoice = :preset(:bayer4),
+  gamma: Gamma = 1,
+}
 
 pub fn Session.new() -> Session { Session {} }
 
@@ -42,6 +47,10 @@ pub fn Session.run(edit self, command: Command, screen: Screen) {
       @artwork = cropped(@loaded().frame, area)
       @show_change(screen)
     }
+    :gamma(gamma) => {
+      @gamma = gamma
+      @show_change(screen)
+    }
     :show => @show(@loaded(), screen)
     :help => Console.print(commands.help())
     :quit => {}
@@ -70,12 +79,16 @@ fn Session.loaded(self) -> read Artwork { @artwork else fail Refusal.no_frame }
 
 // Settings can be changed before there's a frame to show them on.
 fn Session.show_change(self, screen: Screen) {
-  if @artwork is some(artwork) { @show(artwork, screen) } else { Console.print(@matrix.name()) }
+  if @artwork is some(artwork) {
+    @show(artwork, screen)
+  } else {
+    Console.print("gamma {@gamma}, {@matrix.name()}")
+  }
 }
 
 fn Session.show(self, artwork: Artwork, screen: Screen) {
-  preview = Preview(artwork.frame, @matrix.matrix(), artwork.area)
-  Console.print("{artwork.describe()}, {@matrix.name()}")
+  preview = Preview(gammas.apply(@gamma, artwork.frame), @matrix.matrix(), artwork.area)
+  Console.print("{artwork.describe()}, gamma {@gamma}, {@matrix.name()}")
   view.print_picture(preview, screen)
   view.print_errors(preview)
 }
