@@ -11,6 +11,7 @@ pub table Verb | operands: Str            | summary: Str {
   matrix       | "MATRIX"                 | "choose the threshold matrix"
   crop         | "X Y WIDTH HEIGHT | off" | "look at one part, counting from 0 0 at top left"
   gamma        | "NUMBER"                 | "above 1 brightens, between 0 and 1 darkens"
+  compare      | "[MATRIX vs] MATRIX"     | "two side by side; the first defaults to yours"
   help         | ""                       | "print this list"
   quit         | ""                       | "leave, as Ctrl-D does"
 }
@@ -39,6 +40,7 @@ pub type Command =
   | matrix(MatrixChoice)
   | crop(Area?)
   | gamma(Gamma)
+  | compare(left: MatrixChoice?, right: MatrixChoice)
   | help
   | quit
 
@@ -68,6 +70,7 @@ pub fn parse(line: Str) -> Command? {
     :crop if operands == "off" => :crop(none)
     :crop => :crop(some(parse_area(operands) else fail InvalidCommand.bad_operands(verb)))
     :gamma => :gamma(parse_gamma(operands) else fail InvalidCommand.bad_operands(verb))
+    :compare => parse_comparison(operands)
     :help => :help
     :quit => :quit
   }
@@ -84,6 +87,20 @@ fn is_name(text: Str) -> Bool { text.get(0) is some(first) and first.is_letter()
 fn parse_matrix(text: Str) -> MatrixChoice {
   if not is_name(text) { return :custom(matrices.parse(text)) }
   :preset(Preset.from_name(text) else fail InvalidCommand.unknown_matrix(text))
+}
+
+// The word vs may be left out after a name, since it's plain where that ends.
+fn parse_comparison(text: Str) -> Command {
+  if text.cut_text(" vs ") is (left, some(right)) {
+    return :compare(parse_matrix(left.trim()), parse_matrix(right.trim()))
+  }
+
+  (first, rest) = first_word(text)
+  if is_name(first) and not rest.is_empty() {
+    return :compare(parse_matrix(first), parse_matrix(rest))
+  }
+
+  :compare(none, parse_matrix(text))
 }
 
 fn parse_area(text: Str) -> Area? {

@@ -33,3 +33,13 @@ test "a gamma is a number above 0" {
   operands = each("", "0", "-0", "-1", "1e-999", "1e999", "nan", "inf", "2 2", "2,2")
   expect parse("gamma {operands}") fails InvalidCommand.bad_operands(:gamma)
 }
+
+test "a comparison has one matrix or two" {
+  custom: MatrixChoice = :custom(matrices.parse("0 2 3 1"))
+  expect parse("compare dots") == :compare(none, :preset(:dots))
+  expect parse("compare 0 2 3 1") == :compare(none, custom)
+  expect parse(each("compare dots  vs  0 2 3 1", "compare dots 0 2 3 1"))
+    == :compare(some(:preset(:dots)), custom)
+  expect parse("compare 0 2 / 3 1 vs dots") == :compare(custom, :preset(:dots))
+  expect parse("compare dots lines bayer2") fails InvalidCommand.unknown_matrix("lines bayer2")
+}

@@ -72,6 +72,7 @@ test "a refused command changes nothing, and the run goes on" with scenarios {
       "matrix 0 0 3 3",
       "matrix x",
       "paint",
+      "compare lines vs 1",
       "gamma 0",
       "crop 3 0 2 1",
       "crop 0 4 1 1",
@@ -87,7 +88,7 @@ test "a refused command changes nothing, and the run goes on" with scenarios {
 
 test "there's nothing to show until a frame is loaded" with scenarios {
   with_tool(() => {
-    expect run_command("", input: each("show", "crop off"))
+    expect run_command("", input: each("show", "crop off", "compare dots"))
       == CommandResult { exit_code: 1, stderr: "dither: no frame is loaded; type load FILE\n" }
   })
 }
@@ -147,5 +148,29 @@ test "the errors are measured from the frame after its gamma" with scenarios {
 test "a gamma replaces the one before, so nothing is lost for good" with scenarios {
   with_tool(() => {
     expect last_output("load gray.hex\ngamma 0.01", "gamma 1") == output("load gray.hex")
+  })
+}
+
+test "two matrices are compared side by side" with scenarios {
+  with_tool(() => {
+    expect last_output("load gray.hex\ncrop 0 0 2 2", "compare 0 1 2 3 vs nearest") == """
+      2×2 at 0,0 of 4×4, gamma 1, custom 2×2 vs nearest
+      custom 2×2   nearest
+      6d 6d        92 92
+      92 92        92 92
+      custom 2×2 error   mean  worst   bias   nearest error   mean  worst    bias
+      red               18.21  18.71  -0.50   red            17.71  17.71  +17.71
+      green             18.21  18.71  -0.50   green          17.71  17.71  +17.71
+      blue              42.50  43.00  -0.50   blue           42.00  42.00  +42.00
+
+      """
+  })
+}
+
+test "a comparison starts from the chosen matrix, and leaves it chosen" with scenarios {
+  with_tool(() => {
+    setup = "load gray.hex\nmatrix dots"
+    expect last_output(setup, "compare lines") == last_output(setup, "compare dots lines")
+    expect last_output("{setup}\ncompare bayer2 lines", "show") == last_output(setup, "show")
   })
 }

@@ -5,7 +5,7 @@ import ./command as commands { Command, MatrixChoice }
 import ./frame as frames { Area, Frame }
 import ./gamma as gammas { Gamma }
 import ./preview { Preview }
-import ./view { Screen }
+import ./view { Panel, Screen }
 
 // A frame, and the part of it that's being looked at.
 type Artwork { frame: Frame, area: Area }
@@ -51,7 +51,8 @@ pub fn Session.run(edit self, command: Command, screen: Screen) {
       @gamma = gamma
       @show_change(screen)
     }
-    :show => @show(@loaded(), screen)
+    :show => @show(@loaded(), [@matrix], screen)
+    :compare(left, right) => @show(@loaded(), [left else @matrix, right], screen)
     :help => Console.print(commands.help())
     :quit => {}
   }
@@ -80,15 +81,22 @@ fn Session.loaded(self) -> read Artwork { @artwork else fail Refusal.no_frame }
 // Settings can be changed before there's a frame to show them on.
 fn Session.show_change(self, screen: Screen) {
   if @artwork is some(artwork) {
-    @show(artwork, screen)
+    @show(artwork, [@matrix], screen)
   } else {
     Console.print("gamma {@gamma}, {@matrix.name()}")
   }
 }
 
-fn Session.show(self, artwork: Artwork, screen: Screen) {
-  preview = Preview(gammas.apply(@gamma, artwork.frame), @matrix.matrix(), artwork.area)
-  Console.print("{artwork.describe()}, gamma {@gamma}, {@matrix.name()}")
-  view.print_picture(preview, screen)
-  view.print_errors(preview)
+// Prints the artwork under each matrix, side by side.
+fn Session.show(self, artwork: Artwork, choices: [MatrixChoice], screen: Screen) {
+  frame = gammas.apply(@gamma, artwork.frame)
+  panels = choices.map(choice => Panel {
+    title: choice.name(),
+    preview: Preview(frame, choice.matrix(), artwork.area),
+  })
+
+  names = choices.map(choice => choice.name()).join(" vs ")
+  Console.print("{artwork.describe()}, gamma {@gamma}, {names}")
+  view.print_pictures(panels, screen)
+  view.print_errors(panels)
 }

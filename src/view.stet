@@ -3,7 +3,7 @@ import colors { ColorSupport }
 import unicode
 import extra/tui
 import ./pixel { Channel }
-import ./preview { Preview, Sample }
+import ./preview { Errors, Preview, Sample }
 import ./rgb { Rgb }
 
 // What the output can show.
@@ -11,14 +11,50 @@ pub data Screen { palette: ColorSupport }
 
 fn Screen.has_color(self) -> Bool { @palette is :ansi16 | :ansi256 | :true_color }
 
+// One of the pictures that are printed side by side. They all cover the same area.
+pub data Panel { title: Text, preview: Preview }
+
+const gap = "   "
+
 // Prints a block for each pixel. Without color, it prints the pixel's byte in hex instead.
-pub fn print_picture(preview: Preview, screen: Screen) {
-  for row in preview.rows {
-    if screen.has_color() {
-      Console.print(tui.format_runs(row.map(block), screen.palette))
-    } else {
-      Console.print(row.map(sample => Int(sample.byte).hex(2)).join(" "))
-    }
+pub fn print_pictures(panels: [Panel], screen: Screen) {
+  area = panels[0].preview.area
+  picture_width = if screen.has_color() { 2 * area.width } else { 3 * area.width - 1 }
+  if panels.size > 1 {
+    Console.print(
+      side_by_side(panels, picture_width, panel => (panel.title, panel.title.char_count()))
+    )
+  }
+
+  for y in 0..area.height {
+    Console.print(
+      side_by_side(
+        panels,
+        picture_width,
+        panel => (picture_line(panel.preview.rows[y], screen), picture_width),
+      )
+    )
+  }
+}
+
+// Joins a piece of text for each panel. `piece` also gives its width, since color codes take none.
+fn side_by_side(panels: [Panel], picture_width: Int, piece: fn(Panel) -> (Text, Int)) -> Text {
+  var line = "", padding = 0
+  for at, panel in panels {
+    if at > 0 { line += " ".repeat(padding) + gap }
+    (text, width) = piece(panel)
+    line += text
+    padding = max(picture_width, panel.title.char_count()) - width
+  }
+
+  line
+}
+
+fn picture_line(samples: [Sample], screen: Screen) -> Text {
+  if screen.has_color() {
+    tui.format_runs(samples.map(block), screen.palette)
+  } else {
+    samples.map(sample => Int(sample.byte).hex(2)).join(" ")
   }
 }
 
@@ -34,9 +70,21 @@ fn nearest_byte(intensity: F64) -> u8 {
   u8(intensity.round().to_int(0, 255) else panic("a color is outside 0 to 255"))
 }
 
-pub fn print_errors(preview: Preview) {
-  errors = preview.errors()
-  var rows: List<List<Text>> = [["error", "mean", "worst", "bias"]]
+// Prints a table for each panel, side by side.
+pub fn print_errors(panels: [Panel]) {
+  tables = panels.map(panel => {
+    error_table(
+      if panels.size > 1 { "{panel.title} error" } else { "error" },
+      panel.preview.errors(),
+    )
+  })
+
+  for row in 0..=Channel.all.size { Console.print(tables.map(lines => lines[row]).join(gap)) }
+}
+
+// Returns a heading and a line for each channel, all of one width.
+fn error_table(title: Str, errors: Errors) -> List<Text> {
+  var rows: List<List<Text>> = [[title, "mean", "worst", "bias"]]
   for channel in Channel.all {
     rows.push([
       channel.name,
@@ -46,7 +94,7 @@ pub fn print_errors(preview: Preview) {
     ])
   }
 
-  Console.print(unicode.format_table(rows, [:left, :right, :right, :right]).trim_end())
+  unicode.format_table(rows, [:left, :right, :right, :right]).lines().map(line => copy line)
 }
 
 // A number that rounds to zero gets no sign.
