@@ -3,6 +3,7 @@ import unicode
 import ./frame { Area, Length, Offset }
 import ./gamma { Gamma }
 import ./matrix as matrices { Matrix }
+import ./pixel { Channel }
 import ./presets { Preset }
 
 pub table Verb | operands: Str            | summary: Str {
@@ -12,6 +13,7 @@ pub table Verb | operands: Str            | summary: Str {
   crop         | "X Y WIDTH HEIGHT | off" | "look at one part, counting from 0 0 at top left"
   gamma        | "NUMBER"                 | "above 1 brightens, between 0 and 1 darkens"
   compare      | "[MATRIX vs] MATRIX"     | "two side by side; the first defaults to yours"
+  error        | "[red | green | blue]"   | "map each pixel's error, channel by channel"
   help         | ""                       | "print this list"
   quit         | ""                       | "leave, as Ctrl-D does"
 }
@@ -41,6 +43,7 @@ pub type Command =
   | crop(Area?)
   | gamma(Gamma)
   | compare(left: MatrixChoice?, right: MatrixChoice)
+  | error(List<Channel>)
   | help
   | quit
 
@@ -61,9 +64,11 @@ pub fn parse(line: Str) -> Command? {
   (word, operands) = first_word(line)
   if word.is_empty() { return none }
   verb = Verb.from_name(word) else fail InvalidCommand.unknown_verb(word)
-  if verb.operands.is_empty() != operands.is_empty() { fail InvalidCommand.bad_operands(verb) }
 
   match verb {
+    :error if operands.is_empty() => :error(copy Channel.all[..])
+    :load | :matrix | :compare if operands.is_empty() => fail InvalidCommand.bad_operands(verb)
+    :show | :help | :quit if not operands.is_empty() => fail InvalidCommand.bad_operands(verb)
     :load => :load(operands)
     :show => :show
     :matrix => :matrix(parse_matrix(operands))
@@ -71,6 +76,7 @@ pub fn parse(line: Str) -> Command? {
     :crop => :crop(some(parse_area(operands) else fail InvalidCommand.bad_operands(verb)))
     :gamma => :gamma(parse_gamma(operands) else fail InvalidCommand.bad_operands(verb))
     :compare => parse_comparison(operands)
+    :error => :error([Channel.from_name(operands) else fail InvalidCommand.bad_operands(verb)])
     :help => :help
     :quit => :quit
   }

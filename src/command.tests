@@ -43,3 +43,9 @@ test "a comparison has one matrix or two" {
   expect parse("compare 0 2 / 3 1 vs dots") == :compare(custom, :preset(:dots))
   expect parse("compare dots lines bayer2") fails InvalidCommand.unknown_matrix("lines bayer2")
 }
+
+test "error maps one channel or all three" {
+  expect parse("error") == :error([:red, :green, :blue])
+  expect parse("error green") == :error([:green])
+  expect parse("error alpha") fails InvalidCommand.bad_operands(:error)
+}

@@ -88,7 +88,7 @@ test "a refused command changes nothing, and the run goes on" with scenarios {
 
 test "there's nothing to show until a frame is loaded" with scenarios {
   with_tool(() => {
-    expect run_command("", input: each("show", "crop off", "compare dots"))
+    expect run_command("", input: each("show", "crop off", "compare dots", "error"))
       == CommandResult { exit_code: 1, stderr: "dither: no frame is loaded; type load FILE\n" }
   })
 }
@@ -172,5 +172,31 @@ test "a comparison starts from the chosen matrix, and leaves it chosen" with sce
     setup = "load gray.hex\nmatrix dots"
     expect last_output(setup, "compare lines") == last_output(setup, "compare dots lines")
     expect last_output("{setup}\ncompare bayer2 lines", "show") == last_output(setup, "show")
+  })
+}
+
+test "each channel's error is mapped pixel by pixel" with scenarios {
+  with_tool(() => {
+    expect last_output("load gray.hex\ncrop 0 0 2 2", "error") == """
+      2×2 at 0,0 of 4×4, gamma 1, bayer4
+      output minus input, on a scale of 0 to 255
+      red       green     blue
+      -19 +18   -19 +18   -43 +42
+      +18 -19   +18 -19   +42 -43
+      error   mean  worst   bias
+      red    18.21  18.71  -0.50
+      green  18.21  18.71  -0.50
+      blue   42.50  43.00  -0.50
+
+      """
+    expect last_output("load flag.hex", "error green").contains("\ngreen\n  0   0\n")
+  })
+}
+
+test "in color, a pixel that's too dark is blue, and one that's too bright is orange"
+    with scenarios {
+  with_tool(() => {
+    printed = run_command("gray.hex --color on", input: "crop 0 0 2 1\nerror blue").stdout
+    expect printed.contains("\nblue\n\u{1b}[0;38;2;0;73;129m██\u{1b}[0;38;2;126;71;0m██\u{1b}[0m\n")
   })
 }

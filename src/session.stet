@@ -4,6 +4,7 @@ import system
 import ./command as commands { Command, MatrixChoice }
 import ./frame as frames { Area, Frame }
 import ./gamma as gammas { Gamma }
+import ./pixel { Channel }
 import ./preview { Preview }
 import ./view { Panel, Screen }
 
@@ -53,6 +54,7 @@ pub fn Session.run(edit self, command: Command, screen: Screen) {
     }
     :show => @show(@loaded(), [@matrix], screen)
     :compare(left, right) => @show(@loaded(), [left else @matrix, right], screen)
+    :error(channels) => @show_error_maps(@loaded(), channels, screen)
     :help => Console.print(commands.help())
     :quit => {}
   }
@@ -87,16 +89,27 @@ fn Session.show_change(self, screen: Screen) {
   }
 }
 
+fn Session.preview(self, artwork: Artwork, choice: MatrixChoice) -> Preview {
+  Preview(gammas.apply(@gamma, artwork.frame), choice.matrix(), artwork.area)
+}
+
 // Prints the artwork under each matrix, side by side.
 fn Session.show(self, artwork: Artwork, choices: [MatrixChoice], screen: Screen) {
-  frame = gammas.apply(@gamma, artwork.frame)
-  panels = choices.map(choice => Panel {
-    title: choice.name(),
-    preview: Preview(frame, choice.matrix(), artwork.area),
-  })
+  panels = choices.map(choice => Panel { title: choice.name(), preview: @preview(artwork, choice) })
 
   names = choices.map(choice => choice.name()).join(" vs ")
   Console.print("{artwork.describe()}, gamma {@gamma}, {names}")
   view.print_pictures(panels, screen)
   view.print_errors(panels)
+}
+
+fn Session.show_error_maps(self, artwork: Artwork, channels: [Channel], screen: Screen) {
+  preview = @preview(artwork, @matrix)
+  Console.print("{artwork.describe()}, gamma {@gamma}, {@matrix.name()}")
+  Console.print(view.error_legend(screen))
+  view.print_pictures(
+    channels.map(channel => Panel { title: channel.name, preview, layer: :error(channel) }),
+    screen,
+  )
+  view.print_errors([Panel { title: @matrix.name(), preview }])
 }

@@ -11,16 +11,60 @@ pub data Screen { palette: ColorSupport }
 
 fn Screen.has_color(self) -> Bool { @palette is :ansi16 | :ansi256 | :true_color }
 
-// One of the pictures that are printed side by side. They all cover the same area.
-pub data Panel { title: Text, preview: Preview }
+// One of the pictures that are printed side by side. They all cover the same area, with the
+// same kind of layer.
+pub data Panel { title: Text, preview: Preview, layer: Layer = :picture }
+
+pub type Layer = picture | error(Channel)
+
+fn Layer.color(self, sample: Sample) -> Rgb {
+  match self {
+    :picture => sample.color()
+    :error(channel) => heat(sample.error().get(channel) * F64(channel.top) / 255)
+  }
+}
+
+// What stands for a pixel when there's no color.
+fn Layer.number(self, sample: Sample) -> Text {
+  match self {
+    :picture => Int(sample.byte).hex(2)
+    :error(channel) => signed(sample.error().get(channel), 0).pad_start(@number_width())
+  }
+}
+
+table Layer.number_width(self) -> Int {
+  :picture  => 2
+  :error(_) => 3
+}
+
+const too_bright = Rgb { red: 255, green: 144, blue: 0 }
+const too_dark = Rgb { red: 0, green: 144, blue: 255 }
+
+// Returns the color for an error of -1 to 1 steps.
+fn heat(steps: F64) -> Rgb {
+  steps.abs() * if steps > 0 { too_bright } else { too_dark }
+}
+
+pub fn error_legend(screen: Screen) -> Str {
+  if screen.has_color() {
+    "black is exact, orange too bright, blue too dark; full color is one step"
+  } else {
+    "output minus input, on a scale of 0 to 255"
+  }
+}
 
 const gap = "   "
 
-// Prints a block for each pixel. Without color, it prints the pixel's byte in hex instead.
+// Prints a block for each pixel. Without color, it prints a number instead.
 pub fn print_pictures(panels: [Panel], screen: Screen) {
   area = panels[0].preview.area
-  picture_width = if screen.has_color() { 2 * area.width } else { 3 * area.width - 1 }
-  if panels.size > 1 {
+  picture_width = if screen.has_color() {
+    2 * area.width
+  } else {
+    (panels[0].layer.number_width() + 1) * area.width - 1
+  }
+
+  if panels.size > 1 or panels[0].layer is :error(_) {
     Console.print(
       side_by_side(panels, picture_width, panel => (panel.title, panel.title.char_count()))
     )
@@ -31,7 +75,7 @@ pub fn print_pictures(panels: [Panel], screen: Screen) {
       side_by_side(
         panels,
         picture_width,
-        panel => (picture_line(panel.preview.rows[y], screen), picture_width),
+        panel => (picture_line(panel.preview.rows[y], panel.layer, screen), picture_width),
       )
     )
   }
@@ -50,16 +94,16 @@ fn side_by_side(panels: [Panel], picture_width: Int, piece: fn(Panel) -> (Text, 
   line
 }
 
-fn picture_line(samples: [Sample], screen: Screen) -> Text {
+fn picture_line(samples: [Sample], layer: Layer, screen: Screen) -> Text {
   if screen.has_color() {
-    tui.format_runs(samples.map(block), screen.palette)
+    tui.format_runs(samples.map(sample => block(layer.color(sample))), screen.palette)
   } else {
-    samples.map(sample => Int(sample.byte).hex(2)).join(" ")
+    samples.map(sample => layer.number(sample)).join(" ")
   }
 }
 
-fn block(sample: Sample) -> tui.Run {
-  tui.Run { text: "██", style: tui.Style { color: terminal_color(sample.color()) } }
+fn block(color: Rgb) -> tui.Run {
+  tui.Run { text: "██", style: tui.Style { color: terminal_color(color) } }
 }
 
 fn terminal_color(color: Rgb) -> tui.Color {
