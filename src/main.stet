@@ -16,6 +16,7 @@ Options is cli.Cli { file as "FILE", color as "--color" }
 
 type ColorChoice = auto | on | off
 
+// This is asked for each command, since the terminal may have been resized.
 fn current_screen(color: ColorChoice) -> Screen {
   Screen {
     palette: match color {
@@ -23,7 +24,13 @@ fn current_screen(color: ColorChoice) -> Screen {
       :on => :true_color
       :off => :plain
     },
+    columns: terminal_columns(),
   }
+}
+
+fn terminal_columns() -> Int? {
+  if not Terminal.is_terminal(:output) { return none }
+  if Terminal.size(:output) is :ok(columns, _) { columns } else { none }
 }
 
 type Outcome = done | refused | quit

@@ -6,8 +6,8 @@ import ./pixel { Channel }
 import ./preview { Errors, Preview, Sample }
 import ./rgb { Rgb }
 
-// What the output can show.
-pub data Screen { palette: ColorSupport }
+// What the output can show. `columns` is none if it isn't a terminal.
+pub data Screen { palette: ColorSupport, columns: Int? }
 
 fn Screen.has_color(self) -> Bool { @palette is :ansi16 | :ansi256 | :true_color }
 
@@ -55,29 +55,57 @@ pub fn error_legend(screen: Screen) -> Str {
 
 const gap = "   "
 
-// Prints a block for each pixel. Without color, it prints a number instead.
+// How a pixel is drawn. A block is two characters wide, which makes it square. A half block is the
+// top or the bottom of one character. A number is for output that has no color.
+type Drawing = block | half_block | number(width: Int)
+
+// Returns how many characters wide a row of pixels is.
+fn Drawing.width(self, pixels: Int) -> Int {
+  match self {
+    :block => 2 * pixels
+    :half_block => pixels
+    :number(width) => (width + 1) * pixels - 1
+  }
+}
+
+// A picture that's too wide for the screen is printed in strips of `strip_width` pixels, since
+// lines that wrap would scramble it.
+data Layout { drawing: Drawing, strip_width: Int }
+
+fn choose_layout(pixels: Int, panel_count: Int, layer: Layer, screen: Screen) -> Layout {
+  full_size: Drawing = if screen.has_color() { :block } else { :number(layer.number_width()) }
+  columns = screen.columns else return Layout { drawing: full_size, strip_width: pixels }
+  room = (columns - gap.size * (panel_count - 1)) / panel_count
+  if full_size.width(pixels) <= room { return Layout { drawing: full_size, strip_width: pixels } }
+
+  // However narrow the screen is, a strip has to have a pixel.
+  match full_size {
+    :number(width) => Layout { drawing: full_size, strip_width: max((room + 1) / (width + 1), 1) }
+    :block | :half_block => Layout { drawing: :half_block, strip_width: max(room, 1) }
+  }
+}
+
 pub fn print_pictures(panels: [Panel], screen: Screen) {
   area = panels[0].preview.area
-  picture_width = if screen.has_color() {
-    2 * area.width
-  } else {
-    (panels[0].layer.number_width() + 1) * area.width - 1
+  layout = choose_layout(area.width, panels.size, panels[0].layer, screen)
+  for from in 0..area.width by layout.strip_width {
+    to = min(from + layout.strip_width, area.width)
+    if layout.strip_width < area.width { Console.print("x = {area.x + from} to {area.x + to - 1}") }
+    print_strip(panels, from, to, layout.drawing, screen.palette)
   }
+}
 
+fn print_strip(panels: [Panel], from: Int, to: Int, drawing: Drawing, palette: ColorSupport) {
+  width = drawing.width(to - from)
   if panels.size > 1 or panels[0].layer is :error(_) {
-    Console.print(
-      side_by_side(panels, picture_width, panel => (panel.title, panel.title.char_count()))
-    )
+    Console.print(side_by_side(panels, width, panel => (panel.title, panel.title.char_count())))
   }
 
-  for y in 0..area.height {
-    Console.print(
-      side_by_side(
-        panels,
-        picture_width,
-        panel => (picture_line(panel.preview.rows[y], panel.layer, screen), picture_width),
-      )
-    )
+  rows_per_line = if drawing is :half_block { 2 } else { 1 }
+  for y in 0..panels[0].preview.area.height by rows_per_line {
+    line =
+      side_by_side(panels, width, panel => { (panel.line(y, from, to, drawing, palette), width) })
+    Console.print(line)
   }
 }
 
@@ -94,19 +122,25 @@ fn side_by_side(panels: [Panel], picture_width: Int, piece: fn(Panel) -> (Text, 
   line
 }
 
-fn picture_line(samples: [Sample], layer: Layer, screen: Screen) -> Text {
-  if screen.has_color() {
-    tui.format_runs(samples.map(sample => block(layer.color(sample))), screen.palette)
-  } else {
-    samples.map(sample => layer.number(sample)).join(" ")
+// Draws part of row `y`, and with half blocks, of the row below it too.
+fn Panel.line(self, y: Int, from: Int, to: Int, drawing: Drawing, palette: ColorSupport) -> Text {
+  samples = @preview.rows[y][from..to]
+  if drawing is :number(_) {
+    return samples.map(sample => @layer.number(sample)).join(" ")
   }
+
+  runs = List.filled_by(samples.size, x => {
+    color = @color_at(from + x, y)
+    if drawing is :block { return tui.Run { text: "██", style: tui.Style { color } } }
+    background = if y + 1 < @preview.rows.size { @color_at(from + x, y + 1) } else { :usual }
+    tui.Run { text: "▀", style: tui.Style { color, background } }
+  })
+
+  tui.format_runs(runs, palette)
 }
 
-fn block(color: Rgb) -> tui.Run {
-  tui.Run { text: "██", style: tui.Style { color: terminal_color(color) } }
-}
-
-fn terminal_color(color: Rgb) -> tui.Color {
+fn Panel.color_at(self, x: Int, y: Int) -> tui.Color {
+  color = @layer.color(@preview.rows[y][x])
   :rgb(nearest_byte(color.red), nearest_byte(color.green), nearest_byte(color.blue))
 }
 
