@@ -1,0 +1,106 @@
+// These tests type at the real main, on a simulated terminal.
+import extra/tui
+import server/scenarios {
+  HostProcess, becomes_true, read_file, run_command, start_command, write_file,
+}
+import ./main
+
+const history_file = "home/.local/state/dither/history"
+const up = "\u{1b}[A"
+const ctrl_c = "\u{3}"
+const ctrl_d = "\u{4}"
+
+fn with_machine(scene: fn()) {
+  scenarios.run(main.main, autostart: false, files: [("gray.hex", "808080 808080".bytes)], scene)
+}
+
+fn screen(app: HostProcess) -> Text {
+  var pane = tui.Pane.new(80, 24, 0)
+  _ = pane.push(app.terminal_output().bytes)
+  pane.frame(0).text()
+}
+
+// Types the keys, and waits for the screen to show the text.
+fn press(app: HostProcess, keys: Str, expected: Str) {
+  app.type_text(keys)
+  expect becomes_true(1s, () => screen(app).contains(expected))
+}
+
+fn start(arguments: Str = "HOME=home") -> HostProcess {
+  app = start_command(arguments, has_terminal: true)
+  press(app, "", "dither>")
+  app
+}
+
+fn leave(app: HostProcess) {
+  app.type_text(ctrl_d)
+  expect app.wait_for_exit(5s) == 0
+}
+
+test "a command can be recalled and edited in the next session, even after a kill" with scenarios {
+  with_machine(() => {
+    first = start()
+    press(first, "gamma 2\r", "gamma 2, bayer4")
+    first.signal(:kill)
+
+    second = start()
+    press(second, up, "dither> gamma 2")
+    press(second, ".5\r", "gamma 2.5, bayer4")
+    leave(second)
+    expect read_file(history_file) == "gamma 2\ngamma 2.5\n"
+  })
+}
+
+test "sessions that run at the same time all add to the history" with scenarios {
+  with_machine(() => {
+    apps = [start(), start(), start()]
+    for at, app in apps { app.type_text("gamma 1.{at}\rgamma 2.{at}\rquit\r") }
+    for app in apps { expect app.wait_for_exit(5s) == 0 }
+    saved = read_file(history_file) else ""
+    expect saved.lines().sorted().join(",")
+      == "gamma 1.0,gamma 1.1,gamma 1.2,gamma 2.0,gamma 2.1,gamma 2.2,quit,quit,quit"
+  })
+}
+
+test "a mistake is kept for mending, but a blank or canceled line isn't" with scenarios {
+  with_machine(() => {
+    app = start()
+    press(app, "\rshow{ctrl_c}gama 2\r", "there's no command \"gama\"")
+    leave(app)
+    expect read_file(history_file) == "gama 2\n"
+  })
+}
+
+test "XDG_STATE_HOME moves the history" with scenarios {
+  with_machine(() => {
+    press(start("HOME=home XDG_STATE_HOME=/state"), "gamma 2\r", "gamma 2, bayer4")
+    expect read_file("/state/dither/history") == "gamma 2\n"
+  })
+}
+
+test "a session goes on, with one warning, if its history can't be saved" with scenarios {
+  with_machine(() => {
+    write_file("blocked", "")
+    app = start("HOME=blocked")
+    press(app, "gamma 2\rgamma 3\r", "gamma 3, bayer4")
+    expect screen(app).count("history won't be saved") == 1
+    leave(app)
+  })
+}
+
+test "a script's commands stay out of the history" with scenarios {
+  with_machine(() => {
+    expect run_command("HOME=home", input: "gamma 2").exit_code == 0
+    expect read_file(history_file) is none
+  })
+}
+
+test "a terminal gets blocks" with scenarios {
+  with_machine(() => { press(start(), "load gray.hex\r", "bayer4\n████\n") })
+}
+
+test "a terminal that can't edit a line still takes commands" with scenarios {
+  with_machine(() => {
+    press(start_command("HOME=home TERM=dumb", has_terminal: true), "load gray.hex\r", "6d 92")
+  })
+}
