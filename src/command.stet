@@ -7,9 +7,9 @@ import ./pixel { Channel }
 import ./presets { Preset }
 
 pub table Verb | operands: Str            | summary: Str {
-  load         | "FILE"                   | "load a frame: rows of RRGGBB pixels between spaces"
+  load         | "FILE"                   | "load a frame, with a row of RRGGBB on each line"
   show         | ""                       | "print the frame again"
-  matrix       | "MATRIX"                 | "choose the threshold matrix"
+  matrix       | "[MATRIX]"               | "choose the threshold matrix, or open a menu"
   crop         | "X Y WIDTH HEIGHT | off" | "look at one part, counting from 0 0 at top left"
   gamma        | "NUMBER"                 | "above 1 brightens, between 0 and 1 darkens"
   compare      | "[MATRIX vs] MATRIX"     | "two side by side; the first defaults to yours"
@@ -40,6 +40,7 @@ pub type Command =
   | load(Text)
   | show
   | matrix(MatrixChoice)
+  | matrix_menu
   | crop(Area?)
   | gamma(Gamma)
   | compare(left: MatrixChoice?, right: MatrixChoice)
@@ -67,7 +68,8 @@ pub fn parse(line: Str) -> Command? {
 
   match verb {
     :error if operands.is_empty() => :error(copy Channel.all[..])
-    :load | :matrix | :compare if operands.is_empty() => fail InvalidCommand.bad_operands(verb)
+    :matrix if operands.is_empty() => :matrix_menu
+    :load | :compare if operands.is_empty() => fail InvalidCommand.bad_operands(verb)
     :show | :help | :quit if not operands.is_empty() => fail InvalidCommand.bad_operands(verb)
     :load => :load(operands)
     :show => :show
@@ -123,11 +125,13 @@ fn parse_gamma(text: Str) -> Gamma? { Gamma.of(try text.to_float()) }
 
 pub fn help() -> Text {
   verbs = Verb.all.map(verb => help_row(verb.usage(), verb.summary))
+  "{unicode.format_table(verbs, [])}\n{matrix_help()}"
+}
+
+pub fn matrix_help() -> Text {
   presets = Preset.all.map(preset => help_row(preset.name, preset.description))
   custom = help_row("0 2 / 3 1", "a custom n×n matrix, with each of 0 to n²−1 once")
-  commands_table = unicode.format_table(verbs, [])
-  matrices_table = unicode.format_table(presets + [custom], [])
-  "{commands_table}\nA MATRIX is one of these:\n{matrices_table.trim_end()}"
+  "A MATRIX is one of these:\n{unicode.format_table(presets + [custom], []).trim_end()}"
 }
 
 fn help_row(name: Str, description: Str) -> List<Text> { ["", name, description] }

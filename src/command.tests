@@ -49,3 +49,5 @@ test "error maps one channel or all three" {
   expect parse("error green") == :error([:green])
   expect parse("error alpha") fails InvalidCommand.bad_operands(:error)
 }
+
+expect help().lines().all(line => line.char_count() <= 80)

@@ -3,8 +3,9 @@ import io
 import screen_io
 import terminal
 import extra/prompt
-import ./command as commands
+import ./command as commands { MatrixChoice }
 import ./history { History }
+import ./presets { Preset }
 import ./session { Session }
 import ./view { Screen }
 
@@ -45,12 +46,39 @@ fn run_prompt(edit session: Session, color: ColorChoice) {
     match terminal.prompt(provider => with screen_io.ScreenIo = provider { input.read() }) {
       :text(line) => {
         history.add(line)
-        if run_line(edit session, line, color) is :quit { return }
+        match run_line(edit session, line, color) {
+          :done | :refused => {}
+          :wants_menu => pick_matrix(edit session, edit input, color)
+          :quit => return
+        }
       }
       :interrupted => {}
       :eof => return
     }
   }
+}
+
+// For a custom matrix, this starts the next command for the user to finish, so that it's edited and
+// recalled like any other.
+fn pick_matrix(edit session: Session, edit input: prompt.Input, color: ColorChoice) {
+  index = ask_for_matrix(session.matrix) else return
+  if Preset.all.get(index) is some(preset) {
+    session.run(:matrix(:preset(preset)), current_screen(color))
+  } else {
+    Console.print("Type each of 0 to n²−1 once, row by row, as in 0 2 / 3 1.")
+    input.set_text("matrix ")
+  }
+}
+
+// The menu has the presets and then "custom". Returns none if the user backs out.
+fn ask_for_matrix(current: MatrixChoice) -> Size? {
+  var choices = Preset.all.map(preset => "{preset.name.pad_end(8)} {preset.description}")
+  choices.push("custom   type your own")
+  var menu = prompt.Menu.new("Threshold matrix", choices)
+  menu.set_cursor(if current is :preset(preset) { Int(preset) } else { Preset.all.size })
+  terminal.prompt(provider => with screen_io.ScreenIo = provider {
+    menu.select() catch screen_io.Interrupted(_) { none }
+  })
 }
 
 // Runs every line of standard input, and returns 1 if any was refused, so that a script can tell.
@@ -60,6 +88,7 @@ fn run_plain_lines(edit session: Session, color: ColorChoice) -> u8 {
     match run_line(edit session, line.utf8_lossy(), color) {
       :done => {}
       :refused => exit_code = 1
+      :wants_menu => Console.print(commands.matrix_help())
       :quit => break
     }
   }
@@ -67,13 +96,17 @@ fn run_plain_lines(edit session: Session, color: ColorChoice) -> u8 {
   exit_code
 }
 
-type Outcome = done | refused | quit
+type Outcome = done | refused | wants_menu | quit
 
 fn run_line(edit session: Session, line: Str, color: ColorChoice) -> Outcome {
   {
     command = commands.parse(line) else return :done
     session.run(command, current_screen(color))
-    if command is :quit { :quit } else { :done }
+    match command {
+      :matrix_menu => :wants_menu
+      :quit => :quit
+      else => :done
+    }
   } catch e {
     io.print_error("dither: {e}")
     :refused

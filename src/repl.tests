@@ -104,3 +104,37 @@ test "a terminal that can't edit a line still takes commands" with scenarios {
     press(start_command("HOME=home TERM=dumb", has_terminal: true), "load gray.hex\r", "6d 92")
   })
 }
+
+test "the menu starts at the chosen matrix, and Enter picks one" with scenarios {
+  with_machine(() => {
+    app = start()
+    press(app, "matrix\r", "type your own")
+    press(app, "{up}\r", "gamma 1, bayer2")
+  })
+}
+
+test "backing out of the menu keeps the matrix and the session" with scenarios {
+  with_machine(() => {
+    app = start()
+    press(app, "matrix\r", "type your own")
+    app.type_text(up + each("\u{1b}", ctrl_c))
+    expect becomes_true(1s, () => screen(app).trim_end().ends_with("dither>"))
+    press(app, "gamma 2\r", "gamma 2, bayer4")
+  })
+}
+
+test "picking custom starts a command, which is kept in the history" with scenarios {
+  with_machine(() => {
+    app = start()
+    press(app, "matrix\r", "type your own")
+    press(app, "custom\r", "row by row")
+    press(app, "3 1 / 0 2\r", "gamma 1, custom 2×2")
+    expect read_file(history_file) == "matrix\nmatrix 3 1 / 0 2\n"
+  })
+}
+
+test "a script gets a list in place of the menu" with scenarios {
+  with_machine(() => {
+    expect run_command("", input: "matrix").stdout == "{commands.matrix_help()}\n"
+  })
+}

@@ -14,7 +14,7 @@ type Artwork { frame: Frame, area: Area }
 
 pub type Session {
   artwork: Artwork? = none,
-  matrix: MatrixChoice = :preset(:bayer4),
+  pub readonly matrix: MatrixChoice = :preset(:bayer4),
   gamma: Gamma = 1,
 }
 
@@ -56,7 +56,7 @@ pub fn Session.run(edit self, command: Command, screen: Screen) {
     :compare(left, right) => @show(@loaded(), [left else @matrix, right], screen)
     :error(channels) => @show_error_maps(@loaded(), channels, screen)
     :help => Console.print(commands.help())
-    :quit => {}
+    :matrix_menu | :quit => {}  // These are for the loop that reads commands.
   }
 }
 
