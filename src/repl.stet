@@ -42,6 +42,10 @@ fn run_prompt(edit session: Session, color: ColorChoice) {
   var history = History()
   var input = prompt.Input.new("dither> ", history.load())
   Console.print("Type help for the commands. Up recalls an earlier one, and Ctrl-D leaves.")
+  if current_screen(color).palette is :ansi16 | :ansi256 {
+    Console.print("Colors are approximate here. If this terminal has 24-bit color, use --color on.")
+  }
+
   loop {
     match terminal.prompt(provider => with screen_io.ScreenIo = provider { input.read() }) {
       :text(line) => {

@@ -138,3 +138,11 @@ test "a script gets a list in place of the menu" with scenarios {
     expect run_command("", input: "matrix").stdout == "{commands.matrix_help()}\n"
   })
 }
+
+test "the user is told if the terminal can't show the exact colors" with scenarios {
+  with_machine(() => {
+    expect screen(start("HOME=home TERM=xterm-256color")).contains("approximate")
+    expect not screen(start("HOME=home COLORTERM=truecolor")).contains("approximate")
+    expect not screen(start("HOME=home --color on")).contains("approximate")
+  })
+}
