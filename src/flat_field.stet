@@ -64,11 +64,6 @@ proof fn tile_total(matrix: Matrix, channel: Channel, intensity: u8) {
     level_is_a_share(intensity, channel, entry, count)
   }
 
-  sum_same(
-    range_list(0, count),
-    entry => exact_level(intensity, channel, entry, count),
-    entry => (total + entry) / count,
-  )
   shares_add_up(total, count, count)
 }
 
@@ -141,7 +136,5 @@ proof fn repeated_sum(terms: [Int], period: [Int], times: Int) {
   if times > 0 {
     spec rest = terms[..(times - 1) * period.size]
     repeated_sum(rest, period, times - 1)
-    prove every at in 0..period.size { (rest.size + at) % period.size == at }
-    prove terms == rest + period
   }
 }

@@ -51,8 +51,6 @@ pub InvalidFrame is Shown {
 pub fn parse(text: Str) -> Frame {
   var rows = List<List<Pixel>>(), width: Size = 0
   for index, line in text.lines() {
-    invariant every row in rows { row.size == width and width >= 1 }
-
     pixels = parse_row(line.cut(';').0, index + 1)
     if pixels.is_empty() { continue }
     if rows.is_empty() { width = pixels.size }

@@ -39,7 +39,6 @@ pub fn Matrix.new(entries: [Int]) -> Matrix {
   prove is_square(entries.size)
   var is_seen = List.filled(entries.size, false)
   for at, entry in entries {
-    invariant is_seen.size == entries.size
     invariant entries[..at].all_distinct(earlier => earlier)
     invariant every earlier in entries[..at] { 0 <= earlier < entries.size }
     invariant every rank in 0..entries.size { entries[..at].count_of(rank) == Int(is_seen[rank]) }
@@ -97,11 +96,5 @@ proof fn counts_make_a_permutation(entries: [Int]) {
   require every rank in 0..entries.size { entries.count_of(rank) == 1 }
   claim has_each_rank_once(entries)
 
-  prove every rank in 0..entries.size { range_list(0, entries.size).count_of(rank) == 1 } by {
-    range_has_each_once(entries.size, rank)
-  }
-}
-
-proof fn range_has_each_once(count: Int, rank: Int) {
-  claim range_list(0, count).count_of(rank) == Int(0 <= rank < count)
+  prove every rank in 0..entries.size { range_list(0, entries.size).count_of(rank) == 1 }
 }
