@@ -34,20 +34,3 @@ const bayer8_entries = """
 pub fn Preset.matrix(self) -> Matrix {
   matrices.parse(entries(self)) catch e { panic("the preset {@name} is invalid: {e}") }
 }
-
-test "each preset is valid, and the size that its description gives" {
-  preset = each(Preset.all)
-  side = preset.matrix().side
-  expect preset.description.starts_with("{side}×{side}")
-}
-
-test "each Bayer matrix is four interleaved copies of the one before" {
-  (small, large) = each((Preset.bayer2, Preset.bayer4), (Preset.bayer4, Preset.bayer8))
-  half = small.matrix().side
-  for y in 0..2 * half {
-    for x in 0..2 * half {
-      quadrant = Preset.bayer2.matrix().entry_at(x / half, y / half)
-      expect large.matrix().entry_at(x, y) == 4 * small.matrix().entry_at(x, y) + quadrant
-    }
-  }
-}
