@@ -1,18 +1,272 @@
-// Compares what the real main prints with a slow model in floating point, which shares no code with
-// it.
+// Compares all that the real main prints with a slow model in floating point, which shares no code
+// with it.
 import random
 import server/scenarios { run_command }
 import ./main
 
 type Side = Int where 1 <= it <= 5
 type Coordinate = Int where 0 <= it < 6
-type Picture = [[[u8; 3]; 6]; 6]
+type Extent = Int where 1 <= it <= 12
+type Hundredths = Int where 1 <= it <= 500
+type Picture = List<List<[u8; 3]>>
 
-const tops = [7.0, 7.0, 3.0]
+table Band | top: F64 {
+  red      | 7.0
+  green    | 7.0
+  blue     | 3.0
+}
 
-fn model_level(intensity: u8, top: F64, entry: Int, side: Int) -> F64 {
-  threshold = (F64(entry) + 0.5) / F64(side * side)
-  (F64(intensity) / 255 * top + threshold).floor()
+type Named = nearest | bayer2 | bayer4 | bayer8 | dots | lines
+type Choice = named(Named) | shuffled(side: Side, seed: u64)
+
+table Mistake  | line: Str {
+  missing_file | "load missing"
+  bad_file     | "load bad"
+  bad_matrix   | "matrix 0 1 1 3"
+  bad_gamma    | "gamma -2"
+  bad_second   | "compare lines vs 1"
+  bad_channel  | "error alpha"
+}
+
+data Window { left: Coordinate, top: Coordinate, width: Extent, height: Extent }
+
+// There are two files to load, named 0 and 1.
+type Step =
+  | load(is_second: Bool)
+  | show
+  | matrix(Choice)
+  | crop(Window?)
+  | gamma(Hundredths)
+  | compare(Choice?, Choice)
+  | error(Band?)
+  | mistake(Mistake)
+
+type Steps = List<Step> where it.size <= 8
+
+fn Choice.entries(self) -> List<Int> {
+  match self {
+    :named(:nearest) => bayer(1)
+    :named(:bayer2) => bayer(2)
+    :named(:bayer4) => bayer(4)
+    :named(:bayer8) => bayer(8)
+    :named(:dots) => [12, 5, 6, 13, 4, 0, 1, 7, 11, 3, 2, 8, 15, 10, 9, 14]
+    :named(:lines) => [0, 2, 1, 3, 8, 10, 9, 11, 4, 6, 5, 7, 12, 14, 13, 15]
+    :shuffled(side, seed) => {
+      var entries = List.filled_by(side * side, entry => entry), rng = random.new(seed)
+      rng.shuffle(edit entries)
+      entries
+    }
+  }
+}
+
+// A Bayer entry interleaves the bits of x xor y with those of y, lowest first.
+fn bayer(side: Int) -> List<Int> {
+  List.filled_by(side * side, at => {
+    var x = at % side, y = at / side, entry = 0, bit = 1
+    while bit < side {
+      entry = 4 * entry + 2 * ((x / bit + y / bit) % 2) + y / bit % 2
+      bit *= 2
+    }
+
+    entry
+  })
+}
+
+fn Choice.typed(self) -> Text {
+  if self is :named(named) { return named.name }
+  @entries().map(entry => "{entry}").join(" ")
+}
+
+fn Choice.title(self) -> Text {
+  match self {
+    :named(named) => named.name
+    :shuffled(side, _) => "custom {side}×{side}"
+  }
+}
+
+fn Step.typed(self) -> Text {
+  match self {
+    :load(is_second) => "load {Int(is_second)}"
+    :show => "show"
+    :matrix(choice) => "matrix {choice.typed()}"
+    :crop(some(window)) => "crop {window.left} {window.top} {window.width} {window.height}"
+    :crop(none) => "crop off"
+    :gamma(hundredths) => "gamma {hundredths / 100}.{(hundredths % 100).zero_pad(2)}"
+    :compare(some(left), right) => "compare {left.typed()} vs {right.typed()}"
+    :compare(none, right) => "compare {right.typed()}"
+    :error(some(band)) => "error {band.name}"
+    :error(none) => "error"
+    :mistake(mistake) => mistake.line
+  }
+}
+
+// A pixel after dithering, with a number for each band.
+data Dithered { levels: List<F64>, errors: List<F64> }
+
+// A picture of the bytes, or else of one band's errors.
+data Column { title: Text, rows: List<List<Dithered>>, band: Band? = none }
+
+// A table is compared word by word, since a figure that's at a tie may round either way.
+type Word = plain(Text) | figure(F64)
+type Line = text(Text) | words(List<Word>)
+
+type Model {
+  files: List<Picture>,
+  picture: Picture = [],
+  window: Window = Window { left: 0, top: 0, width: 1, height: 1 },
+  choice: Choice = :named(:bayer4),
+  gamma: F64 = 1,
+  printed: List<Line> = [],
+}
+
+// Returns false if the step is refused.
+fn Model.run(edit self, step: Step) -> Bool {
+  if @picture.is_empty() and step is :show | :crop(_) | :compare(_, _) | :error(_) { return false }
+
+  match step {
+    :mistake(_) => return false
+    :load(is_second) => {
+      @picture = @files[Int(is_second)]
+      @window = whole(@picture)
+    }
+    :crop(none) => @window = whole(@picture)
+    :crop(some(window)) => {
+      if window.left + window.width > @picture[0].size { return false }
+      if window.top + window.height > @picture.size { return false }
+      @window = window
+    }
+    :matrix(choice) => @choice = choice
+    :gamma(hundredths) => @gamma = F64(hundredths) / 100
+    :show | :compare(_, _) | :error(_) => {}
+  }
+
+  @printed += @report(step)
+  true
+}
+
+fn whole(picture: Picture) -> Window {
+  Window { left: 0, top: 0, width: picture[0].size, height: picture.size }
+}
+
+fn Model.report(self, step: Step) -> List<Line> {
+  var choices: List<Choice> = [@choice]
+  if step is :compare(left, right) { choices = [left else @choice, right] }
+  settings = "gamma {@gamma}, {choices.map(choice => choice.title()).join(" vs ")}"
+  if @picture.is_empty() { return [:text(settings)] }
+
+  var lines: List<Line> = [:text("{@place()}, {settings}")]
+  columns = choices.map(choice => Column { title: choice.title(), rows: @dither(choice) })
+  if step is :error(asked) {
+    bands = Band.all.filter(band => (asked else band) == band)
+    lines.push(:text("output minus input, on a scale of 0 to 255"))
+    lines += @draw(bands.map(band => Column { title: band.name, rows: columns[0].rows, band }))
+  } else {
+    lines += @draw(columns)
+  }
+
+  lines + error_tables(columns)
+}
+
+fn Model.place(self) -> Text {
+  size = "{@picture[0].size}×{@picture.size}"
+  if @window == whole(@picture) { return size }
+  "{@window.width}×{@window.height} at {@window.left},{@window.top} of {size}"
+}
+
+fn Model.dither(self, choice: Choice) -> List<List<Dithered>> {
+  entries = choice.entries()
+  side = entries.size.isqrt()
+  List.filled_by(@window.height, down => {
+    List.filled_by(@window.width, across => {
+      (x, y) = (@window.left + across, @window.top + down)
+      threshold = (F64(entries[side * (y % side) + x % side]) + 0.5) / F64(entries.size)
+      var pixel = Dithered { levels: [], errors: [] }
+      for band in Band.all {
+        input = after_gamma(@picture[y][x][Int(band)], @gamma)
+        level = (input / 255 * band.top + threshold).floor()
+        pixel.levels.push(level)
+        pixel.errors.push(level / band.top * 255 - input)
+      }
+
+      pixel
+    })
+  })
+}
+
+fn after_gamma(intensity: u8, gamma: F64) -> F64 {
+  if intensity == 0 { return 0 }
+  (255 * ((F64(intensity).ln() - F64(255).ln()) / gamma).exp() + 0.5).floor()
+}
+
+fn Model.draw(self, columns: [Column]) -> List<Line> {
+  var rows = List.filled_by(@window.height, y => {
+    columns.map(column => column.rows[y].map(pixel => number(pixel, column.band)).join(" "))
+  })
+
+  widths = List.filled_by(columns.size, at => max(rows[0][at].size, columns[at].title.char_count()))
+  if columns.size > 1 or columns[0].band is not none {
+    rows.insert(0, columns.map(column => column.title))
+  }
+
+  rows.map(row => {
+    Line.text(List.filled_by(row.size, at => row[at].pad_end(widths[at])).join("   ").trim_end())
+  })
+}
+
+fn nearest(number: F64) -> Int { (number + 0.5).floor().to_int() else panic("not a number") }
+
+fn number(pixel: Dithered, band: Band?) -> Text {
+  if band is some(shown) {
+    error = nearest(pixel.errors[Int(shown)])
+    return (if error > 0 { "+{error}" } else { "{error}" }).pad_start(3)
+  }
+
+  nearest(32 * pixel.levels[0] + 4 * pixel.levels[1] + pixel.levels[2]).hex(2)
+}
+
+fn error_tables(columns: [Column]) -> List<Line> {
+  heading = columns.flat_map(column => {
+    title = if columns.size > 1 { column.title } else { "" }
+    "{title} error mean worst bias".words().map(word => Word.plain(word))
+  })
+
+  var lines: List<Line> = [:words(heading)]
+  for band in Band.all {
+    lines.push(:words(columns.flat_map(column => figures(column, band))))
+  }
+
+  lines
+}
+
+fn figures(column: Column, band: Band) -> List<Word> {
+  errors = column.rows.flat_map(row => row.map(pixel => pixel.errors[Int(band)]))
+  sizes = errors.map(error => error.abs())
+  [
+    :plain(band.name),
+    :figure(sizes.sum() / F64(sizes.size)),
+    :figure(sizes.max() else panic("no pixels")),
+    :figure(errors.sum() / F64(sizes.size)),
+  ]
+}
+
+// True if the text is the number, to two places.
+fn is_rounded(text: Str, exact: F64) -> Bool {
+  text.to_float() is some(printed) and (printed - exact).abs() <= 0.005 + 1e-9
+}
+
+fn check_line(line: Str, expected: Line) {
+  match expected {
+    :text(text) => expect line == text
+    :words(words) => {
+      expect line.words().count() == words.size
+      for at, word in line.words().list() {
+        match words[at] {
+          :plain(text) => expect word == text
+          :figure(exact) => expect is_rounded(word, exact)
+        }
+      }
+    }
+  }
 }
 
 fn hex_file(picture: Picture) -> Text {
@@ -21,52 +275,71 @@ fn hex_file(picture: Picture) -> Text {
     .join("\n")
 }
 
-// True if the text is the number, to two places.
-fn is_rounded(text: Str, exact: F64) -> Bool {
-  text.to_float() is some(printed) and (printed - exact).abs() <= 0.005 + 1e-9
+fn check_session(pictures: [Picture], steps: [Step]) {
+  var model = Model { files: pictures }, refusals = 0
+  for step in steps {
+    if not model.run(step) { refusals += 1 }
+  }
+
+  texts = pictures.map(hex_file)
+  files = [("0", texts[0].bytes), ("1", texts[texts.size - 1].bytes), ("bad", "ff".bytes)]
+  scenarios.run(main.main, autostart: false, files: files, () => {
+    result = run_command("", input: steps.map(step => step.typed()).join("\n"))
+    expect result.exit_code == Int(refusals > 0)
+    expect result.stderr.lines().size == refusals
+
+    lines = result.stdout.lines()
+    expect lines.size == model.printed.size
+    for at, line in lines { check_line(line, model.printed[at]) }
+  })
+}
+
+// Generated bytes lean toward 0 and 255, which no gamma or matrix changes, so these are even.
+fn noise(width: Extent, height: Extent, seed: u64) -> Picture {
+  var rng = random.new(seed)
+  List.filled_by(height, _ => {
+    List.filled_by(width, _ => [u8(rng.below(256)), u8(rng.below(256)), u8(rng.below(256))])
+  })
 }
 
 test "any frame, matrix and crop print as the model says" (
-  picture: Picture,
+  picture: [[[u8; 3]; 6]; 6],
   side: Side,
   seed: u64,
   left: Coordinate,
   top: Coordinate,
 ) with scenarios {
-  var entries = List.filled_by(side * side, entry => entry), rng = random.new(seed)
-  rng.shuffle(edit entries)
+  window = Window { left, top, width: 6 - left, height: 6 - top }
+  check_session(
+    [picture.map(row => copy row[..])],
+    [:matrix(:shuffled(side, seed)), :load(false), :crop(window)],
+  )
+}
 
-  var rows = List<Text>(), errors = List.filled(3, List<F64>())
-  for y in top..6 {
-    var bytes = List<Text>()
-    for x in left..6 {
-      var byte = 0.0
-      for channel in 0..3 {
-        input = picture[y][x][channel]
-        level = model_level(input, tops[channel], entries[side * (y % side) + x % side], side)
-        byte = byte * (tops[channel] + 1) + level
-        errors[channel].push(level / tops[channel] * 255 - F64(input))
-      }
+test "a gamma and a crop carry over to a comparison and to the error maps" (
+  seed: u64,
+  hundredths: Hundredths,
+  window: Window,
+  left: Choice,
+  right: Choice,
+  band: Band?,
+) with scenarios {
+  check_session(
+    [noise(12, 12, seed)],
+    [:gamma(hundredths), :load(false), :crop(window), :compare(left, right), :error(band)],
+  )
+}
 
-      bytes.push((byte.to_int() else panic("not a byte")).hex(2))
-    }
+test "any commands, in any order, print as the model says" (
+  sizes: [(Extent, Extent); 2],
+  seed: u64,
+  before_loading: Step,
+  steps: Steps,
+) with scenarios {
+  pictures = sizes.map(((width, height)) => noise(width, height, seed))
+  check_session(pictures, [before_loading, Step.load(false)] + steps + [Step.show])
+}
 
-    rows.push(bytes.join(" "))
-  }
-
-  matrix = entries.map(entry => "{entry}").join(" ")
-  commands = "matrix {matrix}\nload in\ncrop {left} {top} {6 - left} {6 - top}"
-  scenarios.run(main.main, autostart: false, files: [("in", hex_file(picture).bytes)], () => {
-    result = run_command("", input: commands)
-    expect result.exit_code == 0
-    lines = result.stdout.lines()
-    expect lines.last_items(rows.size + 4)[..rows.size].join("\n") == rows.join("\n")
-    for channel, line in lines.last_items(3) {
-      words = line.words().list()
-      sizes = errors[channel].map(error => error.abs())
-      expect is_rounded(words[1], sizes.sum() / F64(sizes.size))
-      expect is_rounded(words[2], sizes.max() else panic("no pixels"))
-      expect is_rounded(words[3], errors[channel].sum() / F64(sizes.size))
-    }
-  })
+test "every preset prints as the model says" with scenarios {
+  check_session([noise(12, 12, 1)], [:load(false), :matrix(:named(each(Named.all)))])
 }
