@@ -1,6 +1,7 @@
 // Compares all that the real main prints with a slow model in floating point, which shares no code
 // with it.
 import random
+import extra/tui
 import server/scenarios { run_command }
 import ./main
 
@@ -108,10 +109,18 @@ data Column { title: Text, rows: List<List<Dithered>>, band: Band? = none }
 
 // A table is compared word by word, since a figure that's at a tie may round either way.
 type Word = plain(Text) | figure(F64)
-type Line = text(Text) | words(List<Word>)
+type Line = text(Text) | words(List<Word>) | cells(List<Cell>)
+
+// A character as a terminal shows it.
+data Cell { glyph: Char, style: tui.Style = tui.Style {} }
+
+fn plain_cells(text: Str) -> List<Cell> { text.char_list().map(glyph => Cell { glyph }) }
+
+data Output { has_color: Bool = false }
 
 type Model {
   files: List<Picture>,
+  output: Output,
   picture: Picture = [],
   window: Window = Window { left: 0, top: 0, width: 1, height: 1 },
   choice: Choice = :named(:bayer4),
@@ -158,13 +167,18 @@ fn Model.report(self, step: Step) -> List<Line> {
   columns = choices.map(choice => Column { title: choice.title(), rows: @dither(choice) })
   if step is :error(asked) {
     bands = Band.all.filter(band => (asked else band) == band)
-    lines.push(:text("output minus input, on a scale of 0 to 255"))
+    lines.push(:text(legend(@output.has_color)))
     lines += @draw(bands.map(band => Column { title: band.name, rows: columns[0].rows, band }))
   } else {
     lines += @draw(columns)
   }
 
   lines + error_tables(columns)
+}
+
+table legend(has_color: Bool) -> Str {
+  true  => "black is exact, orange too bright, blue too dark; full color is one step"
+  false => "output minus input, on a scale of 0 to 255"
 }
 
 fn Model.place(self) -> Text {
@@ -199,18 +213,49 @@ fn after_gamma(intensity: u8, gamma: F64) -> F64 {
 }
 
 fn Model.draw(self, columns: [Column]) -> List<Line> {
-  var rows = List.filled_by(@window.height, y => {
-    columns.map(column => column.rows[y].map(pixel => number(pixel, column.band)).join(" "))
-  })
-
+  var rows = List.filled_by(@window.height, y => columns.map(column => @row_cells(column, y)))
   widths = List.filled_by(columns.size, at => max(rows[0][at].size, columns[at].title.char_count()))
   if columns.size > 1 or columns[0].band is not none {
-    rows.insert(0, columns.map(column => column.title))
+    rows.insert(0, columns.map(column => plain_cells(column.title)))
   }
 
-  rows.map(row => {
-    Line.text(List.filled_by(row.size, at => row[at].pad_end(widths[at])).join("   ").trim_end())
+  rows.map(row => Line.cells(spaced(row, widths)))
+}
+
+fn spaced(pieces: [List<Cell>], widths: [Int]) -> List<Cell> {
+  var line = List<Cell>(), start = 0
+  for at, piece in pieces {
+    line.grow_to(start, Cell { glyph: ' ' })
+    line.extend(piece)
+    start += widths[at] + 3
+  }
+
+  line
+}
+
+fn Model.row_cells(self, column: Column, y: Int) -> List<Cell> {
+  pixels = column.rows[y]
+  if not @output.has_color {
+    return plain_cells(pixels.map(pixel => number(pixel, column.band)).join(" "))
+  }
+
+  pixels.flat_map(pixel => {
+    List.filled(2, Cell { glyph: '█', style: tui.Style { color: color(pixel, column.band) } })
   })
+}
+
+fn color(pixel: Dithered, band: Band?) -> tui.Color {
+  if band is some(shown) {
+    steps = pixel.errors[Int(shown)] / (255 / shown.top)
+    return rgb([max(steps, 0), steps.abs() * 144 / 255, max(-steps, 0)])
+  }
+
+  rgb(Band.all.map(shown => pixel.levels[Int(shown)] / shown.top))
+}
+
+fn rgb(fractions: [F64]) -> tui.Color {
+  bytes = fractions.map(fraction => u8(nearest(255 * fraction)))
+  :rgb(bytes[0], bytes[1], bytes[2])
 }
 
 fn nearest(number: F64) -> Int { (number + 0.5).floor().to_int() else panic("not a number") }
@@ -254,8 +299,21 @@ fn is_rounded(text: Str, exact: F64) -> Bool {
   text.to_float() is some(printed) and (printed - exact).abs() <= 0.005 + 1e-9
 }
 
+// Reads a line's color codes as a terminal would.
+fn shown_cells(line: Str) -> List<Cell> {
+  var pane = tui.Pane.new(160, 1, 0)
+  _ = pane.push(line.bytes)
+  pane.frame(0).runs()[0].flat_map(run => {
+    run.text.char_list().map(glyph => Cell { glyph, style: run.style })
+  })
+}
+
 fn check_line(line: Str, expected: Line) {
   match expected {
+    :cells(cells) => {
+      // The dot shows that no color runs on past the line, and that no space is left at its end.
+      expect shown_cells("{line}.") == cells + plain_cells(".")
+    }
     :text(text) => expect line == text
     :words(words) => {
       expect line.words().count() == words.size
@@ -275,8 +333,8 @@ fn hex_file(picture: Picture) -> Text {
     .join("\n")
 }
 
-fn check_session(pictures: [Picture], steps: [Step]) {
-  var model = Model { files: pictures }, refusals = 0
+fn check_session(pictures: [Picture], steps: [Step], output: Output = Output {}) {
+  var model = Model { files: pictures, output }, refusals = 0
   for step in steps {
     if not model.run(step) { refusals += 1 }
   }
@@ -284,7 +342,8 @@ fn check_session(pictures: [Picture], steps: [Step]) {
   texts = pictures.map(hex_file)
   files = [("0", texts[0].bytes), ("1", texts[texts.size - 1].bytes), ("bad", "ff".bytes)]
   scenarios.run(main.main, autostart: false, files: files, () => {
-    result = run_command("", input: steps.map(step => step.typed()).join("\n"))
+    commands = steps.map(step => step.typed()).join("\n")
+    result = run_command(if output.has_color { "--color on" } else { "" }, input: commands)
     expect result.exit_code == Int(refusals > 0)
     expect result.stderr.lines().size == refusals
 
@@ -323,10 +382,12 @@ test "a gamma and a crop carry over to a comparison and to the error maps" (
   left: Choice,
   right: Choice,
   band: Band?,
+  output: Output,
 ) with scenarios {
   check_session(
     [noise(12, 12, seed)],
     [:gamma(hundredths), :load(false), :crop(window), :compare(left, right), :error(band)],
+    output,
   )
 }
 
@@ -335,11 +396,21 @@ test "any commands, in any order, print as the model says" (
   seed: u64,
   before_loading: Step,
   steps: Steps,
+  output: Output,
 ) with scenarios {
   pictures = sizes.map(((width, height)) => noise(width, height, seed))
-  check_session(pictures, [before_loading, Step.load(false)] + steps + [Step.show])
+  check_session(pictures, [before_loading, Step.load(false)] + steps + [Step.show], output)
 }
 
 test "every preset prints as the model says" with scenarios {
   check_session([noise(12, 12, 1)], [:load(false), :matrix(:named(each(Named.all)))])
+}
+
+test "each of the 256 bytes is drawn in its own color" with scenarios {
+  blue: u8 = each(0, 85, 170, 255)
+  palette = List.filled_by(8, red => {
+    List.filled_by(8, green => [u8(red * 255 / 7), u8(green * 255 / 7), blue])
+  })
+
+  check_session([palette], [:matrix(:named(:nearest)), :load(false)], Output { has_color: true })
 }
