@@ -2,13 +2,14 @@
 // with it.
 import random
 import extra/tui
-import server/scenarios { run_command }
+import server/scenarios { start_command }
 import ./main
 
 type Side = Int where 1 <= it <= 5
 type Coordinate = Int where 0 <= it < 6
 type Extent = Int where 1 <= it <= 12
 type Hundredths = Int where 1 <= it <= 500
+type TerminalWidth = Int where 1 <= it <= 80
 type Picture = List<List<[u8; 3]>>
 
 table Band | top: F64 {
@@ -116,7 +117,8 @@ data Cell { glyph: Char, style: tui.Style = tui.Style {} }
 
 fn plain_cells(text: Str) -> List<Cell> { text.char_list().map(glyph => Cell { glyph }) }
 
-data Output { has_color: Bool = false }
+// Without a terminal's width, the output is a pipe.
+data Output { has_color: Bool = false, width: TerminalWidth? = none }
 
 type Model {
   files: List<Picture>,
@@ -212,8 +214,41 @@ fn after_gamma(intensity: u8, gamma: F64) -> F64 {
   (255 * ((F64(intensity).ln() - F64(255).ln()) / gamma).exp() + 0.5).floor()
 }
 
+// Tries each way to draw the columns, from the best to the worst, until one fits.
 fn Model.draw(self, columns: [Column]) -> List<Line> {
-  var rows = List.filled_by(@window.height, y => columns.map(column => @row_cells(column, y)))
+  if @fits(columns, @window.width, false) { return @strip(columns, 0, @window.width, false) }
+
+  var width = @window.width
+  while width > 1 and not @fits(columns, width, @output.has_color) { width -= 1 }
+
+  var lines = List<Line>()
+  for from in 0..@window.width by width {
+    to = min(from + width, @window.width)
+    if width < @window.width {
+      lines.push(:text("x = {@window.left + from} to {@window.left + to - 1}"))
+    }
+
+    lines += @strip(columns, from, to, @output.has_color)
+  }
+
+  lines
+}
+
+fn Model.fits(self, columns: [Column], pixels: Int, is_half_size: Bool) -> Bool {
+  width = @output.width else return true
+  @strip(columns, 0, pixels, is_half_size).last() is some(:cells(cells)) and cells.size <= width
+}
+
+fn Model.strip(self, columns: [Column], from: Int, to: Int, is_half_size: Bool) -> List<Line> {
+  var rows = List<List<List<Cell>>>()
+  for y in 0..@window.height {
+    if not is_half_size {
+      rows.push(columns.map(column => @full_size(column.rows[y][from..to], column.band)))
+    } else if y % 2 == 0 {
+      rows.push(columns.map(column => half_size(column, y)[from..to]))
+    }
+  }
+
   widths = List.filled_by(columns.size, at => max(rows[0][at].size, columns[at].title.char_count()))
   if columns.size > 1 or columns[0].band is not none {
     rows.insert(0, columns.map(column => plain_cells(column.title)))
@@ -233,14 +268,22 @@ fn spaced(pieces: [List<Cell>], widths: [Int]) -> List<Cell> {
   line
 }
 
-fn Model.row_cells(self, column: Column, y: Int) -> List<Cell> {
-  pixels = column.rows[y]
+fn Model.full_size(self, pixels: [Dithered], band: Band?) -> List<Cell> {
   if not @output.has_color {
-    return plain_cells(pixels.map(pixel => number(pixel, column.band)).join(" "))
+    return plain_cells(pixels.map(pixel => number(pixel, band)).join(" "))
   }
 
   pixels.flat_map(pixel => {
-    List.filled(2, Cell { glyph: '█', style: tui.Style { color: color(pixel, column.band) } })
+    List.filled(2, Cell { glyph: '█', style: tui.Style { color: color(pixel, band) } })
+  })
+}
+
+// Each character has a pixel of row `y` on top, and one of the next row behind it.
+fn half_size(column: Column, y: Int) -> List<Cell> {
+  List.filled_by(column.rows[y].size, x => {
+    var style = tui.Style { color: color(column.rows[y][x], column.band) }
+    if column.rows.get(y + 1) is some(below) { style.background = color(below[x], column.band) }
+    Cell { glyph: '▀', style }
   })
 }
 
@@ -343,11 +386,17 @@ fn check_session(pictures: [Picture], steps: [Step], output: Output = Output {})
   files = [("0", texts[0].bytes), ("1", texts[texts.size - 1].bytes), ("bad", "ff".bytes)]
   scenarios.run(main.main, autostart: false, files: files, () => {
     commands = steps.map(step => step.typed()).join("\n")
-    result = run_command(if output.has_color { "--color on" } else { "" }, input: commands)
-    expect result.exit_code == Int(refusals > 0)
-    expect result.stderr.lines().size == refusals
+    app = start_command(
+      if output.has_color { "--color on" } else { "--color off" },
+      piped_input: commands.bytes,
+      has_terminal: output.width is not none,
+    )
+    if output.width is some(width) { app.resize(width, 24) }
+    expect app.wait_for_exit(5s) == Int(refusals > 0)
+    expect app.stderr().lines().size == refusals
 
-    lines = result.stdout.lines()
+    printed = app.stdout()
+    lines = printed.lines()
     expect lines.size == model.printed.size
     for at, line in lines { check_line(line, model.printed[at]) }
   })

@@ -72,22 +72,33 @@ fn Drawing.width(self, pixels: Int) -> Int {
 // lines that wrap would scramble it.
 data Layout { drawing: Drawing, strip_width: Int }
 
-fn choose_layout(pixels: Int, panel_count: Int, layer: Layer, screen: Screen) -> Layout {
+fn choose_layout(pixels: Int, titles: [Text], layer: Layer, screen: Screen) -> Layout {
   full_size: Drawing = if screen.has_color() { :block } else { :number(layer.number_width()) }
   columns = screen.columns else return Layout { drawing: full_size, strip_width: pixels }
-  room = (columns - gap.size * (panel_count - 1)) / panel_count
-  if full_size.width(pixels) <= room { return Layout { drawing: full_size, strip_width: pixels } }
+  if line_width(titles, full_size.width(pixels)) <= columns {
+    return Layout { drawing: full_size, strip_width: pixels }
+  }
 
   // However narrow the screen is, a strip has to have a pixel.
-  match full_size {
-    :number(width) => Layout { drawing: full_size, strip_width: max((room + 1) / (width + 1), 1) }
-    :block | :half_block => Layout { drawing: :half_block, strip_width: max(room, 1) }
+  drawing: Drawing = if screen.has_color() { :half_block } else { full_size }
+  var strip_width = 1
+  while strip_width < pixels and line_width(titles, drawing.width(strip_width + 1)) <= columns {
+    strip_width += 1
   }
+
+  Layout { drawing, strip_width }
+}
+
+// Returns the width of a row of pictures. A title that's wider than its picture pushes the next
+// picture to the right.
+fn line_width(titles: [Text], picture_width: Int) -> Int {
+  titles[..titles.size - 1].sum(title => max(picture_width, title.char_count()) + gap.size)
+    + picture_width
 }
 
 pub fn print_pictures(panels: [Panel], screen: Screen) {
   area = panels[0].preview.area
-  layout = choose_layout(area.width, panels.size, panels[0].layer, screen)
+  layout = choose_layout(area.width, panels.map(panel => panel.title), panels[0].layer, screen)
   for from in 0..area.width by layout.strip_width {
     to = min(from + layout.strip_width, area.width)
     if layout.strip_width < area.width { Console.print("x = {area.x + from} to {area.x + to - 1}") }

@@ -28,8 +28,28 @@ test "pictures that are still too wide are cut into strips, which stay side by s
 test "a strip fits on the screen, unless not even one pixel does" {
   screen = Screen { palette: each(:plain, :true_color), columns: each(0..30) }
   count = each(1..=3)
-  layout = choose_layout(each(1..12), count, each(:picture, :error(:red)), screen)
-  line_width = count * layout.drawing.width(layout.strip_width) + (count - 1) * gap.size
-  expect layout.strip_width == 1
-    or (layout.strip_width > 1 and line_width <= (screen.columns else 0))
+  layout = choose_layout(each(1..12), List.filled(count, ""), each(:picture, :error(:red)), screen)
+  width = count * layout.drawing.width(layout.strip_width) + (count - 1) * gap.size
+  expect layout.strip_width == 1 or (layout.strip_width > 1 and width <= (screen.columns else 0))
+}
+
+test "a title that's wider than its strip doesn't push the next picture off the screen" {
+  black = "000000 ".repeat(3)
+  panels = [panel("custom 2×2", black), panel("dots", black)]
+  expect printed(panels, Screen { palette: :plain, columns: 20 }) == [
+    "x = 0 to 1",
+    "custom 2×2   dots",
+    "00 00        00 00",
+    "x = 2 to 2",
+    "custom 2×2   dots",
+    "00           00",
+  ]
+}
+
+test "a terminal without 24-bit color gets colors from its own palette" {
+  flag = panel("", "ff0000 0000ff")
+  expect printed([flag], Screen { palette: :ansi256, columns: 80 })
+    == ["\u{1b}[0;38;5;196m██\u{1b}[0;38;5;21m██\u{1b}[0m"]
+  expect printed([flag], Screen { palette: :ansi16, columns: 80 })
+    == ["\u{1b}[0;91m██\u{1b}[0;94m██\u{1b}[0m"]
 }
