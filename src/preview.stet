@@ -18,6 +18,7 @@ pub type Preview { pub readonly area: Area, pub readonly rows: List<List<Sample>
 // Dithers the whole frame and then crops it, so that a crop never shifts the pattern.
 pub fn Preview.new(frame: Frame, matrix: Matrix, area: Area) -> Preview {
   require frame.contains(area)
+  claim result.area == area
   claim result.rows.size == area.height
   claim every row in result.rows { row.size == area.width }
   claim every y in 0..area.height, x in 0..area.width {

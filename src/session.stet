@@ -2,9 +2,11 @@
 import io
 import system
 import ./command as commands { Command, MatrixChoice }
+import ./dither { exact_level, is_within_a_step }
 import ./frame as frames { Area, Frame }
 import ./gamma as gammas { Gamma }
-import ./pixel { Channel }
+import ./matrix { Matrix }
+import ./pixel { Channel, unpack }
 import ./preview { Preview }
 import ./view { Panel, Screen }
 
@@ -89,7 +91,27 @@ fn Session.show_change(self, screen: Screen) {
   }
 }
 
+// True if each sample comes from its own pixel of the loaded frame, through the gamma curve and
+// then the matrix entry for that pixel's place in the whole frame.
+spec fn is_preview_of(preview: Preview, artwork: Artwork, gamma: Gamma, matrix: Matrix) -> Bool {
+  area = artwork.area
+  preview.area == area
+    and preview.rows.size == area.height
+    and (every row in preview.rows { row.size == area.width })
+    and every y in 0..area.height, x in 0..area.width, channel: Channel {
+      loaded = artwork.frame.rows[area.y + y][area.x + x].intensity(channel)
+      input = preview.rows[y][x].input.intensity(channel)
+      level = unpack(preview.rows[y][x].byte).level(channel)
+      entry = matrix.entries[(area.y + y) % matrix.side * matrix.side + (area.x + x) % matrix.side]
+      input == gammas.adjust(loaded, gamma)
+        and level == exact_level(input, channel, entry, matrix.entries.size)
+        and is_within_a_step(level, input, channel)
+    }
+}
+
 fn Session.preview(self, artwork: Artwork, choice: MatrixChoice) -> Preview {
+  claim is_preview_of(result, artwork, @gamma, choice.matrix())
+
   Preview(gammas.apply(@gamma, artwork.frame), choice.matrix(), artwork.area)
 }
 
