@@ -103,6 +103,8 @@ fn run_plain_lines(edit session: Session, color: ColorChoice) -> u8 {
 type Outcome = done | refused | wants_menu | quit
 
 fn run_line(edit session: Session, line: Str, color: ColorChoice) -> Outcome {
+  claim if result is :refused { identical(session, old session) }
+
   {
     command = commands.parse(line) else return :done
     session.run(command, current_screen(color))

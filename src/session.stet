@@ -36,6 +36,8 @@ pub Refusal is Shown {
 
 pub fn Session.run(edit self, command: Command, screen: Screen) {
   claim if fails { identical(self, old self) }
+  claim if succeeds { is_carried_out(command, old self, self) }
+  claim if command is not :load(_) { succeeds == is_possible(command, old self) }
 
   match command {
     :load(name) => {
@@ -59,6 +61,32 @@ pub fn Session.run(edit self, command: Command, screen: Screen) {
     :error(channels) => @show_error_maps(@loaded(), channels, screen)
     :help => Console.print(commands.help())
     :matrix_menu | :quit => {}  // These are for the loop that reads commands.
+  }
+}
+
+// True if the command has set what it's for, and nothing else.
+spec fn is_carried_out(command: Command, before: Session, after: Session) -> Bool {
+  match command {
+    :load(_) => after.artwork is some(artwork)
+      and artwork.area == artwork.frame.whole_area()
+      and identical(after, Session { ..before, artwork })
+    :crop(area) => before.artwork is some(loaded)
+      and after.artwork is some(artwork)
+      and artwork.frame == loaded.frame
+      and artwork.area == (area else loaded.frame.whole_area())
+      and identical(after, Session { ..before, artwork })
+    :matrix(matrix) => identical(after, Session { ..before, matrix })
+    :gamma(gamma) => identical(after, Session { ..before, gamma })
+    :show | :compare(_, _) | :error(_) | :help | :matrix_menu | :quit => identical(after, before)
+  }
+}
+
+// Whether a load succeeds depends on its file too.
+spec fn is_possible(command: Command, session: Session) -> Bool {
+  match command {
+    :crop(some(area)) => session.artwork is some(artwork) and artwork.frame.contains(area)
+    :crop(none) | :show | :compare(_, _) | :error(_) => session.artwork is not none
+    :load(_) | :matrix(_) | :gamma(_) | :help | :matrix_menu | :quit => true
   }
 }
 
@@ -117,6 +145,12 @@ fn Session.preview(self, artwork: Artwork, choice: MatrixChoice) -> Preview {
 
 // Prints the artwork under each matrix, side by side.
 fn Session.show(self, artwork: Artwork, choices: [MatrixChoice], screen: Screen) {
+  claim before view.print_pictures(drawn, _) {
+    drawn.size == choices.size and every at, panel in drawn {
+      is_preview_of(panel.preview, artwork, @gamma, choices[at].matrix())
+    }
+  }
+
   panels = choices.map(choice => Panel { title: choice.name(), preview: @preview(artwork, choice) })
 
   names = choices.map(choice => choice.name()).join(" vs ")
@@ -126,6 +160,13 @@ fn Session.show(self, artwork: Artwork, choices: [MatrixChoice], screen: Screen)
 }
 
 fn Session.show_error_maps(self, artwork: Artwork, channels: [Channel], screen: Screen) {
+  claim before view.print_pictures(drawn, _) {
+    drawn.size == channels.size and every at, panel in drawn {
+      panel.layer == :error(channels[at])
+        and is_preview_of(panel.preview, artwork, @gamma, @matrix.matrix())
+    }
+  }
+
   preview = @preview(artwork, @matrix)
   Console.print("{artwork.describe()}, gamma {@gamma}, {@matrix.name()}")
   Console.print(view.error_legend(screen))
