@@ -62,6 +62,14 @@ pub InvalidCommand is Shown {
 
 // Returns none for a blank line.
 pub fn parse(line: Str) -> Command? {
+  claim if succeeds and result is some(:matrix(choice)) {
+    first_word(line).0 == "matrix" and is_typed_as(choice, first_word(line).1)
+  }
+
+  claim if first_word(line) is ("matrix", operands) and matrices.spells_a_matrix(operands) {
+    succeeds and result is some(:matrix(:custom(_)))
+  }
+
   (word, operands) = first_word(line)
   if word.is_empty() { return none }
   verb = Verb.from_name(word) else fail InvalidCommand.unknown_verb(word)
@@ -93,8 +101,20 @@ fn first_word(text: Str) -> (Str, Str) {
 fn is_name(text: Str) -> Bool { text.get(0) is some(first) and first.is_letter() }
 
 fn parse_matrix(text: Str) -> MatrixChoice {
+  claim if succeeds { is_typed_as(result, text) }
+  claim if matrices.spells_a_matrix(text) { succeeds and result is :custom(_) }
+
+  proof matrices.a_name_is_no_matrix(text)
   if not is_name(text) { return :custom(matrices.parse(text)) }
   :preset(Preset.from_name(text) else fail InvalidCommand.unknown_matrix(text))
+}
+
+spec fn is_typed_as(choice: MatrixChoice, text: [u8]) -> Bool {
+  match choice {
+    :preset(preset) => preset.name.bytes == text
+    :custom(matrix) =>
+      matrices.spells_a_matrix(text) and matrix.entries == matrices.typed_entries(text)
+  }
 }
 
 // The word vs may be left out after a name, since it's plain where that ends.

@@ -60,14 +60,56 @@ spec fn is_square(count: Int) -> Bool {
 // Reads entries such as "0 2 / 3 1". Spaces or commas separate them, and the slashes between rows
 // may be left out.
 pub fn parse(text: Str) -> Matrix {
-  rows = text.split('/').map(row => parse_row(row))
+  claim succeeds == spells_a_matrix(text)
+  claim if succeeds { result.entries == typed_entries(text) }
+
+  proof matrix_rows_are_in_range(text)
+  rows = parse_rows(text)
+  prove rows.flat_map(row => row) == typed_entries(text)
   if rows.size > 1 and rows.any(row => row.size != rows.size) { fail InvalidMatrix.uneven_rows }
   Matrix(rows.flat_map(row => row))
 }
 
+fn parse_rows(text: Str) -> List<List<Int>> {
+  claim if succeeds { result == typed_rows(text) }
+  claim if fails {
+    any row in typed_rows(text) {
+      any entry in row { entry < 0 }
+    }
+  }
+
+  text.split('/').list().map(row => parse_row(row))
+}
+
 fn parse_row(text: Str) -> List<Int> {
+  claim if succeeds { result == typed_row(text) }
+  claim if fails {
+    any entry in typed_row(text) { entry < 0 }
+  }
+
   spaced = text.replace(",", " ")
   spaced.words().map(word => word.to_int() else fail InvalidMatrix.not_a_number(word))
+}
+
+// True if the text has each of 0 to n²−1 once, and nothing else, in one row or in n rows of n.
+pub spec fn spells_a_matrix(text: [u8]) -> Bool {
+  rows = typed_rows(text)
+  (rows.size == 1 or every row in rows { row.size == rows.size })
+    and is_square(typed_entries(text).size)
+    and has_each_rank_once(typed_entries(text))
+}
+
+pub spec fn typed_entries(text: [u8]) -> [Int] { typed_rows(text).flat_map(row => row) }
+
+spec fn typed_rows(text: [u8]) -> [List<Int>] { text.parts('/').map(row => typed_row(row)) }
+
+spec fn typed_row(text: [u8]) -> List<Int> {
+  text.replace(",", " ").word_list().map(word => typed_entry(word))
+}
+
+// A word that isn't a number, or is too large to be stored, counts as -1, which no matrix has.
+spec fn typed_entry(word: [u8]) -> Int {
+  if parsed_int(word) is some(entry) and entry <= Int.max_value() { entry } else { -1 }
 }
 
 // Returns the entry for a pixel, with the matrix tiled from the frame's top left corner.
@@ -97,4 +139,37 @@ proof fn counts_make_a_permutation(entries: [Int]) {
   claim has_each_rank_once(entries)
 
   prove every rank in 0..entries.size { range_list(0, entries.size).count_of(rank) == 1 }
+}
+
+proof fn matrix_rows_are_in_range(text: Str) {
+  claim if spells_a_matrix(text) {
+    every row in typed_rows(text) {
+      every entry in row { entry >= 0 }
+    }
+  }
+
+  spec entries = typed_entries(text)
+  if spells_a_matrix(text) {
+    prove every entry in entries { 0 <= entry < entries.size }
+    prove every row in typed_rows(text) {
+      every entry in row { entries.has(entry) }
+    }
+  }
+}
+
+// So a command can tell a preset's name from a custom matrix by its first character.
+pub proof fn a_name_is_no_matrix(text: Str) {
+  claim if text.size > 0 and text[0].is_letter() { not spells_a_matrix(text) }
+
+  if text.size > 0 and text[0].is_letter() {
+    spec row = text.bytes.parts('/')[0]
+    prove row.size > 0 and row[0] == text[0]
+    spec spaced = row.replace(",", " ")
+    prove spaced.size > 0 and spaced[0] == text[0]
+    spec words = spaced.word_list()
+    prove words.size > 0 and words[0].size > 0 and words[0][0] == text[0]
+    prove typed_entry(words[0]) == -1
+    prove typed_rows(text)[0][0] == -1
+    matrix_rows_are_in_range(text)
+  }
 }
