@@ -1,3 +1,5 @@
+import random
+
 test "spaces around the words don't matter, but those in a file's name are kept" {
   expect parse(" \tload  my art.hex ") == :load("my art.hex")
   expect parse(each("", " \t")) is none
@@ -51,3 +53,66 @@ test "error maps one channel or all three" {
 }
 
 expect help().lines().all(line => line.char_count() <= 80)
+
+type Side = Int where 1 <= it <= 6
+type Slip = nothing | swap_for(Int) | junk | drop | add(Int) | move_slash
+
+// Returns a shuffled matrix as rows of words, with one slip made in it.
+fn typed_rows(side: Side, slip: Slip, edit rng: random.Rng) -> List<List<Text>> {
+  var words = List.filled_by(side * side, entry => "{entry}")
+  rng.shuffle(edit words)
+  var rows = List.filled_by(side, y => copy words[y * side..(y + 1) * side])
+  (x, y) = (rng.below(side), rng.below(side))
+  match slip {
+    :nothing => {}
+    :swap_for(entry) => rows[y][x] = "{entry}"
+    :junk => rows[y][x] += [".0", "x", "e0", "-", ";", "²", "99999999999999999999"][rng.below(7)]
+    :drop => _ = rows[y].remove(x)
+    :add(entry) => rows[y].insert(x, "{entry}")
+    :move_slash => {
+      word = rows[y].remove(x)
+      rows[(y + 1) % side].push(word)
+    }
+  }
+
+  rows
+}
+
+// Returns the entries of the custom matrix in a command, or none if it has none or is refused.
+fn custom_entries(line: Str) -> List<Int>? {
+  command = parse(line) catch _ { none }
+  match try command {
+    :matrix(:custom(matrix)) | :compare(_, :custom(matrix)) => matrix.entries
+    :compare(some(:custom(matrix)), _) => matrix.entries
+    else => none
+  }
+}
+
+test "wherever a matrix is typed, it's accepted only with each entry once, and read in order" (
+  side: Side,
+  slip: Slip,
+  has_slashes: Bool,
+  seed: u64,
+) {
+  var rng = random.new(seed)
+  rows = typed_rows(side, slip, edit rng)
+  comma = [" ", ",", ", ", "\t", "  "][rng.below(5)]
+  slash = if has_slashes { ["/", " / ", ",/ "][rng.below(3)] } else { comma }
+  text = rows.map(row => row.join(comma)).join(slash)
+
+  words = rows.flat_map(row => row)
+  is_valid = (not has_slashes or rows.all(row => row.size == side))
+    and words.size > 0
+    and words.size.isqrt().pow(2) == words.size
+    and words.sorted() == List.filled_by(words.size, entry => "{entry}").sorted()
+  for line in [
+    "matrix {text}",
+    "compare {text}",
+    "compare {text} vs dots",
+    "compare dots vs {text}",
+    "compare dots {text}",
+  ] {
+    read_back = custom_entries(line).map(entries => entries.map(entry => "{entry}"))
+    expect read_back == if is_valid { some(words) } else { none }
+  }
+}

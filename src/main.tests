@@ -1,5 +1,5 @@
 // These tests run the real main on a simulated machine.
-import server/scenarios { CommandResult, run_command }
+import server/scenarios { CommandResult, run_command, write_file }
 
 const gray = "808080 808080 808080 808080\n"
 
@@ -83,6 +83,31 @@ test "a refused command changes nothing, and the run goes on" with scenarios {
     expect result.exit_code == 1
     expect result.stderr.lines().size == 1
     expect result.stdout == output("{setup}\nshow")
+  })
+}
+
+test "a refusal says what's wrong with a matrix or a frame" with scenarios {
+  (command, reason) = each(
+    ("matrix 0 1 2 x", "\"x\" isn't a whole number from 0 to n²−1"),
+    ("matrix 0 1 2 / 3", "a matrix needs as many entries in each row as it has rows"),
+    ("matrix 0 1 2", "a matrix has 1, 4, 9, 16, … entries, but this one has 3"),
+    ("matrix 1 2 3 4", "4 is outside this matrix's range of 0 to 3"),
+    ("matrix 0 1 1 3", "1 is there twice, but each entry has to be there exactly once"),
+    ("load empty.hex", "\"empty.hex\": it has no pixels"),
+    ("load uneven.hex", "\"uneven.hex\": line 2: this row has 1 pixel, but the first has 4"),
+  )
+  with_tool(() => {
+    write_file("empty.hex", "")
+    write_file("uneven.hex", "{gray}808080")
+    expect run_command("", input: command)
+      == CommandResult { exit_code: 1, stderr: "dither: {reason}\n" }
+  })
+}
+
+test "a bad option ends the run" with scenarios {
+  with_tool(() => {
+    result = run_command("gray.hex --color sometimes")
+    expect result.exit_code == 2 and result.stdout == ""
   })
 }
 
