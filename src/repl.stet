@@ -39,6 +39,9 @@ pub fn run(edit session: Session, color: ColorChoice) -> u8 {
 }
 
 fn run_prompt(edit session: Session, color: ColorChoice) {
+  // A line goes to the history first, so it's kept even if its command is refused or never ends.
+  claim before run_line(_, typed, _) { last History.add(_, typed) returned _ }
+
   var history = History()
   var input = prompt.Input.new("dither> ", history.load())
   Console.print("Type help for the commands. Up recalls an earlier one, and Ctrl-D leaves.")

@@ -1,14 +1,17 @@
 // These tests type at the real main, on a simulated terminal.
 import extra/tui
 import server/scenarios {
-  HostProcess, becomes_true, read_file, run_command, start_command, write_file,
+  HostProcess, becomes_true, power_loss, read_file, run_command, set_disk_fault, start_command,
+  write_file,
 }
 import ./main
 
 const history_file = "home/.local/state/dither/history"
 const up = "\u{1b}[A"
+const down = "\u{1b}[B"
 const ctrl_c = "\u{3}"
 const ctrl_d = "\u{4}"
+const ctrl_r = "\u{12}"
 
 fn with_machine(scene: fn()) {
   scenarios.run(main.main, autostart: false, files: [("gray.hex", "808080 808080".bytes)], scene)
@@ -51,6 +54,47 @@ test "a command can be recalled and edited in the next session, even after a kil
   })
 }
 
+test "every line comes back as it was typed, newest first, even after a power cut" with scenarios {
+  lines = ["gamma 2", `load a\nb\`, "load  é 画.hex", "# ; \"x\"", "matrix 0,2/3,1"]
+  with_machine(() => {
+    first = start()
+    press(first, "{lines.join("\r")}\r", "gamma 2, custom 2×2")
+    power_loss()
+
+    second = start()
+    for line in reverse lines {
+      second.type_text(up)
+      expect becomes_true(1s, () => screen(second).trim_end().ends_with("dither> {line}"))
+    }
+  })
+}
+
+test "Ctrl-R finds an old command in a long history" with scenarios {
+  with_machine(() => {
+    write_file(history_file, "gamma 1.75\n{"show\nhelp\n".repeat(1000)}")
+    press(start(), "{ctrl_r}1.7\r", "gamma 1.75, bayer4")
+  })
+}
+
+test "a line that a crash left unfinished doesn't spoil the next one" with scenarios {
+  with_machine(() => {
+    write_file(history_file, "gamma 2\ngam")
+    press(start(), "gamma 3\r", "gamma 3, bayer4")
+    press(start(), "{up}\r", "gamma 3, bayer4")
+  })
+}
+
+test "a full disk gets one warning, and keeps the earlier history" with scenarios {
+  with_machine(() => {
+    app = start()
+    press(app, "gamma 2\r", "gamma 2, bayer4")
+    set_disk_fault(:full)
+    press(app, "gamma 3\rgamma 4\r", "gamma 4, bayer4")
+    expect screen(app).count("history won't be saved") == 1
+    expect read_file(history_file) == "gamma 2\n"
+  })
+}
+
 test "sessions that run at the same time all add to the history" with scenarios {
   with_machine(() => {
     apps = [start(), start(), start()]
@@ -81,7 +125,7 @@ test "XDG_STATE_HOME moves the history" with scenarios {
 test "a session goes on, with one warning, if its history can't be saved" with scenarios {
   with_machine(() => {
     write_file("blocked", "")
-    app = start("HOME=blocked")
+    app = start(each("HOME=blocked", ""))
     press(app, "gamma 2\rgamma 3\r", "gamma 3, bayer4")
     expect screen(app).count("history won't be saved") == 1
     leave(app)
@@ -110,6 +154,16 @@ test "the menu starts at the chosen matrix, and Enter picks one" with scenarios 
     app = start()
     press(app, "matrix\r", "type your own")
     press(app, "{up}\r", "gamma 1, bayer2")
+  })
+}
+
+test "each line of the menu picks the preset that it names" with scenarios {
+  preset = each(Preset.all)
+  with_machine(() => {
+    app = start()
+    press(app, "matrix nearest\rmatrix\r", "type your own")
+    press(app, "{down.repeat(Int(preset))}\r", preset.description)
+    press(app, "gamma 2\r", "gamma 2, {preset.name}")
   })
 }
 
