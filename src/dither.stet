@@ -45,6 +45,7 @@ fn dither_pixel(pixel: Pixel, entry: Int, count: Size) -> u8 {
 
 // Returns the framebuffer's rows, with a packed byte for each pixel.
 pub fn dither(frame: Frame, matrix: Matrix) -> List<List<u8>> {
+  claim never panics
   claim result.size == frame.rows.size
   claim every row in result { row.size == frame.width }
   claim every y in 0..frame.rows.size, x in 0..frame.width, channel: Channel {

@@ -29,6 +29,35 @@ pub proof fn keeps_its_average(
   tiled_total(dither(frame, matrix), channel, tile, matrix.side, across, down)
 }
 
+// A flat field of any size, even one that cuts through tiles, moves by less than a step on average.
+pub proof fn stays_within_a_step(frame: Frame, matrix: Matrix, channel: Channel, intensity: u8) {
+  require every row in frame.rows {
+    every pixel in row { pixel.intensity(channel) == intensity }
+  }
+
+  spec count = frame.width * frame.rows.size
+  claim (255 * total_level(dither(frame, matrix), channel) - count * intensity * channel.top).abs()
+    < 255 * count
+
+  spec rows = dither(frame, matrix)
+  spec low = intensity * channel.top - 254
+  spec high = intensity * channel.top + 254
+  prove every y in 0..rows.size {
+    frame.width * low <= 255 * row_level(rows[y], channel) <= frame.width * high
+  } by {
+    scaled_sum_bounds(rows[y].map(byte => unpack(byte).level(channel)), low, high)
+  }
+
+  scaled_sum_bounds(rows.map(row => row_level(row, channel)), frame.width * low, frame.width * high)
+}
+
+proof fn scaled_sum_bounds(terms: [Int], low: Int, high: Int) {
+  require every term in terms { low <= 255 * term <= high }
+  claim terms.size * low <= 255 * terms.sum() <= terms.size * high
+
+  if terms.size > 0 { scaled_sum_bounds(terms[..terms.size - 1], low, high) }
+}
+
 spec fn total_level(rows: [List<u8>], channel: Channel) -> Int {
   rows.sum(row => row_level(row, channel))
 }

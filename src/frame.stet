@@ -49,6 +49,8 @@ pub InvalidFrame is Shown {
 // Reads one row from each line, with its pixels as RRGGBB between spaces. A semicolon starts a
 // comment, and a line with no pixels is skipped.
 pub fn parse(text: Str) -> Frame {
+  claim never panics
+
   var rows = List<List<Pixel>>(), width: Size = 0
   for index, line in text.lines() {
     pixels = parse_row(line.cut(';').0, index + 1)

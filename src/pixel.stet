@@ -48,6 +48,9 @@ pub fn unpack(byte: u8) -> Levels {
   Levels { red: byte >> 5, green: (byte >> 2) & 7, blue: byte & 3 }
 }
 
+// The dithering and its claims both read `top`, so this ties it to the bits that a channel has.
+claim every channel: Channel { unpack(0xff).level(channel) == channel.top }
+
 expect pack(Levels { red: 5, green: 2, blue: 1 }) == 0b101_010_01
 
 test "every byte is a different pixel" {
