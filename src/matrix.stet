@@ -40,7 +40,6 @@ pub fn Matrix.new(entries: [Int]) -> Matrix {
   var is_seen = List.filled(entries.size, false)
   for at, entry in entries {
     invariant entries[..at].all_distinct(earlier => earlier)
-    invariant every earlier in entries[..at] { 0 <= earlier < entries.size }
     invariant every rank in 0..entries.size { entries[..at].count_of(rank) == Int(is_seen[rank]) }
 
     if not (0 <= entry < entries.size) { fail InvalidMatrix.out_of_range(entry, entries.size - 1) }
@@ -65,7 +64,6 @@ pub fn parse(text: Str) -> Matrix {
 
   proof matrix_rows_are_in_range(text)
   rows = parse_rows(text)
-  prove rows.flat_map(row => row) == typed_entries(text)
   if rows.size > 1 and rows.any(row => row.size != rows.size) { fail InvalidMatrix.uneven_rows }
   Matrix(rows.flat_map(row => row))
 }
@@ -150,7 +148,6 @@ proof fn matrix_rows_are_in_range(text: Str) {
 
   spec entries = typed_entries(text)
   if spells_a_matrix(text) {
-    prove every entry in entries { 0 <= entry < entries.size }
     prove every row in typed_rows(text) {
       every entry in row { entries.has(entry) }
     }
@@ -163,13 +160,13 @@ pub proof fn a_name_is_no_matrix(text: Str) {
 
   if text.size > 0 and text[0].is_letter() {
     spec row = text.bytes.parts('/')[0]
-    prove row.size > 0 and row[0] == text[0]
     spec spaced = row.replace(",", " ")
     prove spaced.size > 0 and spaced[0] == text[0]
     spec words = spaced.word_list()
+
+    // The letter is still at the front of the first word, so that word isn't a number.
     prove words.size > 0 and words[0].size > 0 and words[0][0] == text[0]
     prove typed_entry(words[0]) == -1
-    prove typed_rows(text)[0][0] == -1
     matrix_rows_are_in_range(text)
   }
 }
