@@ -55,7 +55,7 @@ test "a command can be recalled and edited in the next session, even after a kil
 }
 
 test "every line comes back as it was typed, newest first, even after a power cut" with scenarios {
-  lines = ["gamma 2", `load a\nb\`, "load  é 画.hex", "# ; \"x\"", "matrix 0,2/3,1"]
+  lines = ["gamma 2", `load a\nb\`, "load  Café 画.hex", "# ; \"x\"", "matrix 0,2/3,1"]
   with_machine(() => {
     first = start()
     press(first, "{lines.join("\r")}\r", "gamma 2, custom 2×2")
