@@ -15,12 +15,13 @@
 ## Other rules
 - A session starts with `bayer4` and a gamma of 1. Only the history is kept between sessions.
 - The entry m of an n×n matrix is a threshold of (m + ½)/n² steps, and higher entries light up first. All three channels use the same entry.
+- In `dots`, a dark dot grows outward from the middle of each tile. In `lines`, one row of the tile fills before the next starts.
 - The matrix is tiled from the whole frame's top left corner, so a crop never shifts the pattern.
 - A crop counts from 0 in the whole frame, replaces the last crop, and is refused if it doesn't fit. Errors cover just the crop.
 - Gamma G turns an intensity v into 255 × (v/255)^(1/G), rounded. It replaces the last gamma, and errors are measured from its result.
 - Loading a frame clears the crop, and keeps the matrix and the gamma. The rest of the line is the file's name, with no quotes and no `~`.
 - `compare` and `error` print once, and don't change what's chosen. `vs` may be left out after a name.
-- In a custom matrix, commas may separate the entries, and the slashes may be left out.
+- In a custom matrix, commas may separate the entries, and the slashes may be left out. An entry may have a sign or leading zeros.
 - A picture that's too wide for the terminal is drawn at half size, and then if need be in strips, one below another.
 - Lines typed at the prompt go in the history, even refused ones. Piped commands don't, and nor do those on a terminal that can't edit a line. If the history can't be read or saved, there's one warning and the session goes on.
 - A refused command prints its reason on standard error, and the next one still runs. Without the prompt, the exit code is then 1. It's 2 for a bad option, or if the frame on the command line can't be loaded.
