@@ -7,6 +7,12 @@ test "comments, blank lines, capitals, CR LF and a byte order mark are allowed" 
   ]
 }
 
+test "a carriage return by itself ends a row, and a comment" {
+  expected = parse("ff0000 00ff00\n0000ff ffffff\n")
+  comment = each("", " ; the top row")
+  expect parse("ff0000 00ff00{comment}\r0000ff ffffff\r").rows == expected.rows
+}
+
 test "a bad pixel is reported by its place in the file" {
   word = each("fff", "#ff0000", "#ff000", "ff00000", "ff00gg", "+fffff", "-00001", "0x00ff", "ééé")
   expect parse("; title\n000000 {word}") fails :bad_pixel(2, 2)
