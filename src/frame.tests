@@ -34,6 +34,40 @@ test "what's written in the format reads back" (first: [Pixel; 3], others: List<
   expect parse(rows.map(row => row.map(hex).join(" ")).join("\n")).rows == rows
 }
 
+table LineEnd | text: Str {
+  lf          | "\n"
+  cr_lf       | "\r\n"
+  cr          | "\r"
+}
+
+// What a line may have besides pixels. A comment can look like a row.
+table Margin | text: Str {
+  nothing    | ""
+  spaces     | " \t"
+  words      | " ; the sky; café"
+  pixels     | ";ff0000 00ff00"
+}
+
+data Line { row: [Pixel; 2]?, has_tab: Bool, margin: Margin, end: LineEnd }
+
+fn Line.text(self) -> Text {
+  pixels = @row.map(row => row.map(hex).join(if @has_tab { "\t" } else { " " })) else ""
+
+  // The space keeps a blank line's LF from joining the CR before it.
+  "{pixels} {@margin.text}{@end.text}"
+}
+
+test "each line with pixels is one row, however the lines end" (lines: List<Line>) {
+  text = lines.map(line => line.text()).join("")
+  rows = lines.filter_map(line => line.row.map(row => copy row[..]))
+  if rows.is_empty() { expect parse(text) fails :empty } else { expect parse(text).rows == rows }
+}
+
+test "a mistake is reported on its own line, however the lines end" (lines: List<Line>) {
+  text = lines.map(line => line.text()).join("")
+  expect parse("{text}000000 oops") fails InvalidFrame.bad_pixel(lines.size + 1, 2)
+}
+
 test "damaged text is read or refused" (text: Text) {
   _ = parse("000000 {text}") catch _ {}
 }
