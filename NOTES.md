@@ -19,6 +19,7 @@
 - The matrix is tiled from the whole frame's top left corner, so a crop never shifts the pattern.
 - A crop counts from 0 in the whole frame, replaces the last crop, and is refused if it doesn't fit. Errors cover just the crop.
 - Gamma G turns an intensity v into 255 × (v/255)^(1/G), rounded. It replaces the last gamma, and errors are measured from its result.
+- A frame's file is UTF-8, and its lines end in LF, CR LF or CR. A line with no pixels is skipped.
 - Loading a frame clears the crop, and keeps the matrix and the gamma. The rest of the line is the file's name, with no quotes and no `~`.
 - `compare` and `error` print once, and don't change what's chosen. `vs` may be left out after a name.
 - In a custom matrix, commas may separate the entries, and the slashes may be left out. An entry may have a sign or leading zeros.

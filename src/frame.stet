@@ -52,7 +52,7 @@ pub fn parse(text: Str) -> Frame {
   claim never panics
 
   var rows = List<List<Pixel>>(), width: Size = 0
-  for index, line in text.lines() {
+  for index, line in split_lines(text) {
     pixels = parse_row(line.cut(';').0, index + 1)
     if pixels.is_empty() { continue }
     if rows.is_empty() { width = pixels.size }
@@ -63,6 +63,9 @@ pub fn parse(text: Str) -> Frame {
   if rows.is_empty() { fail InvalidFrame.empty }
   Frame { width, rows }
 }
+
+// A line ends in LF, CR LF or CR. `lines` leaves a CR by itself, which would pass for a space.
+fn split_lines(text: Str) -> List<Str> { text.lines().flat_map(line => line.split('\r').list()) }
 
 fn parse_row(text: Str, line: Int) -> List<Pixel> {
   var pixels = List<Pixel>()
