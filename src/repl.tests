@@ -200,3 +200,15 @@ test "the user is told if the terminal can't show the exact colors" with scenari
     expect not screen(start("HOME=home --color on")).contains("approximate")
   })
 }
+
+test "piped commands get the warning about colors too" with scenarios {
+  with_machine(() => {
+    app = start_command(
+      "TERM=xterm-256color",
+      piped_input: "load gray.hex".bytes,
+      has_terminal: true,
+    )
+    expect app.wait_for_exit(5s) == 0
+    expect screen(app).contains("████") and screen(app).contains("approximate")
+  })
+}
