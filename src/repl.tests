@@ -212,3 +212,32 @@ test "piped commands get the warning about colors too" with scenarios {
     expect screen(app).contains("████") and screen(app).contains("approximate")
   })
 }
+
+type CommandSource = typed | piped | command_line
+
+// Shows gray.hex on a terminal, and returns all that's written there.
+fn drawn_on_terminal(arguments: Str, source: CommandSource) -> Text {
+  app = match source {
+    :typed => start_command(arguments, has_terminal: true)
+    :piped => start_command(arguments, piped_input: "load gray.hex".bytes, has_terminal: true)
+    :command_line =>
+      start_command("{arguments} gray.hex", piped_input: "".bytes, has_terminal: true)
+  }
+
+  if source is :typed { app.type_text("load gray.hex\rquit\r") }
+  expect app.wait_for_exit(5s) == 0
+  app.terminal_output()
+}
+
+test "there's one warning exactly when blocks are drawn without 24-bit color" with scenarios {
+  terminal_kind =
+    each("TERM=xterm", "TERM=xterm-256color", "TERM=dumb", "COLORTERM=truecolor", "NO_COLOR=1")
+  color = each(ColorChoice.all)
+  source = each(CommandSource.all)
+  with_machine(() => {
+    drawn = drawn_on_terminal("HOME=home {terminal_kind} --color {color.name}", source)
+    expect drawn.contains("2×1, gamma 1")
+    is_approximate = drawn.contains("██") and not drawn.contains("38;2;")
+    expect drawn.count("approximate") == Int(is_approximate)
+  })
+}
