@@ -30,6 +30,10 @@ fn terminal_columns() -> Int? {
 
 // Reads commands until the user leaves, and returns the exit code.
 pub fn run(edit session: Session, color: ColorChoice) -> u8 {
+  if current_screen(color).palette is :ansi16 | :ansi256 {
+    Console.print("Colors are approximate here. If this terminal has 24-bit color, use --color on.")
+  }
+
   if not Terminal.is_terminal(:input) { return run_plain_lines(edit session, color) }
   run_prompt(edit session, color) catch terminal.NoTerminal(_) {
     return run_plain_lines(edit session, color)
@@ -45,9 +49,6 @@ fn run_prompt(edit session: Session, color: ColorChoice) {
   var history = History()
   var input = prompt.Input.new("dither> ", history.load())
   Console.print("Type help for the commands. Up recalls an earlier one, and Ctrl-D leaves.")
-  if current_screen(color).palette is :ansi16 | :ansi256 {
-    Console.print("Colors are approximate here. If this terminal has 24-bit color, use --color on.")
-  }
 
   loop {
     match terminal.prompt(provider => with screen_io.ScreenIo = provider { input.read() }) {
