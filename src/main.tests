@@ -1,5 +1,5 @@
 // These tests run the real main on a simulated machine.
-import server/scenarios { CommandResult, run_command, write_file }
+import server/scenarios { CommandResult, run_command, start_command, write_file }
 
 const gray = "808080 808080 808080 808080\n"
 
@@ -189,6 +189,23 @@ test "two matrices are compared side by side" with scenarios {
       blue              42.50  43.00  -0.50   blue           42.00  42.00  +42.00
 
       """
+  })
+}
+
+test "error tables that are too wide for the terminal go one below the other" with scenarios {
+  large = List.filled_by(256, entry => "{entry}").join(" ")
+  with_tool(() => {
+    commands = "compare {large} vs {large}"
+    app = start_command("gray.hex --color off", piped_input: commands.bytes, has_terminal: true)
+    expect app.wait_for_exit(5s) == 0
+    error_table = """
+      custom 16×16 error   mean  worst    bias
+      red                 18.71  18.71  -18.71
+      green               18.71  18.71  -18.71
+      blue                43.00  43.00  -43.00
+
+      """
+    expect app.stdout().ends_with(error_table.repeat(2))
   })
 }
 
