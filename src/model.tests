@@ -376,6 +376,9 @@ fn hex_file(picture: Picture) -> Text {
     .join("\n")
 }
 
+// One table, with a title such as "custom 5×5 error".
+const widest_table = 38
+
 fn check_session(pictures: [Picture], steps: [Step], output: Output = Output {}) {
   var model = Model { files: pictures, output }, refusals = 0
   for step in steps {
@@ -398,7 +401,16 @@ fn check_session(pictures: [Picture], steps: [Step], output: Output = Output {})
     printed = app.stdout()
     lines = printed.lines()
     expect lines.size == model.printed.size
-    for at, line in lines { check_line(line, model.printed[at]) }
+    for at, line in lines {
+      // A sentence can still be read if it wraps, but a picture or a table can't.
+      if output.width is some(width)
+          and width >= widest_table
+          and model.printed[at] is not :text(_) {
+        expect shown_cells(line).size <= width
+      }
+
+      check_line(line, model.printed[at])
+    }
   })
 }
 
