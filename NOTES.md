@@ -23,7 +23,7 @@
 - Loading a frame clears the crop, and keeps the matrix and the gamma. The rest of the line is the file's name, with no quotes and no `~`.
 - `compare` and `error` print once, and don't change what's chosen. `vs` may be left out after a name.
 - In a custom matrix, commas may separate the entries, and the slashes may be left out. An entry may have a sign or leading zeros.
-- A picture that's too wide for the terminal is drawn at half size, and then if need be in strips, one below another.
+- A picture that's too wide for the terminal is drawn at half size, and then if need be in strips, one below another. A comparison's two error tables go one below the other if they don't fit side by side. Headings may wrap, and so may one table on a terminal under about 40 columns.
 - A terminal with only 16 or 256 colors gets the nearest ones, which can hide the pattern. One line says that they're approximate, whether commands are typed or piped.
 - Lines typed at the prompt go in the history, even refused ones. Piped commands don't, and nor do those on a terminal that can't edit a line. If the history can't be read or saved, there's one warning and the session goes on.
 - A refused command prints its reason on standard error, and the next one still runs. Without the prompt, the exit code is then 1. It's 2 for a bad option, or if the frame on the command line can't be loaded.

@@ -112,6 +112,10 @@ data Column { title: Text, rows: List<List<Dithered>>, band: Band? = none }
 type Word = plain(Text) | figure(F64)
 type Line = text(Text) | words(List<Word>) | cells(List<Cell>)
 
+fn Word.split(self) -> List<Word> {
+  if self is :plain(text) { text.words().map(word => Word.plain(word)) } else { [self] }
+}
+
 // A character as a terminal shows it.
 data Cell { glyph: Char, style: tui.Style = tui.Style {} }
 
@@ -175,7 +179,7 @@ fn Model.report(self, step: Step) -> List<Line> {
     lines += @draw(columns)
   }
 
-  lines + error_tables(columns)
+  lines + error_tables(columns, @output.width)
 }
 
 table legend(has_color: Bool) -> Str {
@@ -312,18 +316,41 @@ fn number(pixel: Dithered, band: Band?) -> Text {
   nearest(32 * pixel.levels[0] + 4 * pixel.levels[1] + pixel.levels[2]).hex(2)
 }
 
-fn error_tables(columns: [Column]) -> List<Line> {
-  heading = columns.flat_map(column => {
-    title = if columns.size > 1 { column.title } else { "" }
-    "{title} error mean worst bias".words().map(word => Word.plain(word))
-  })
-
-  var lines: List<Line> = [:words(heading)]
-  for band in Band.all {
-    lines.push(:words(columns.flat_map(column => figures(column, band))))
+fn error_tables(columns: [Column], width: TerminalWidth?) -> List<Line> {
+  tables =
+    columns.map(column => table_rows(column, if columns.size > 1 { column.title } else { "" }))
+  if width is some(room) and tables.sum(rows => table_width(rows) + 3) - 3 > room {
+    return tables.flat_map(rows => rows.map(row => Line.words(row)))
   }
 
-  lines
+  List.filled_by(4, at => Line.words(tables.flat_map(rows => rows[at])))
+}
+
+fn table_rows(column: Column, title: Str) -> List<List<Word>> {
+  heading: List<Word> = [
+    :plain("{title} error".trim()),
+    :plain("mean"),
+    :plain("worst"),
+    :plain("bias"),
+  ]
+  [heading] + Band.all.map(band => figures(column, band))
+}
+
+// Two spaces separate the cells, and a bias has a sign unless it rounds to 0.
+fn table_width(rows: [List<Word>]) -> Int {
+  var widths = [0; 4]
+  for row in rows {
+    for at, word in row {
+      width = match word {
+        :plain(text) => text.char_count()
+        :figure(exact) => exact.abs().to_fixed(2).size + Int(at == 3 and exact.abs() >= 0.005)
+      }
+
+      widths[at] = max(widths[at], width)
+    }
+  }
+
+  widths.sum() + 3 * 2
 }
 
 fn figures(column: Column, band: Band) -> List<Word> {
@@ -358,7 +385,8 @@ fn check_line(line: Str, expected: Line) {
       expect shown_cells("{line}.") == cells + plain_cells(".")
     }
     :text(text) => expect line == text
-    :words(words) => {
+    :words(cells) => {
+      words = cells.flat_map(cell => cell.split())
       expect line.words().count() == words.size
       for at, word in line.words().list() {
         match words[at] {

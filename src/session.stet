@@ -156,7 +156,7 @@ fn Session.show(self, artwork: Artwork, choices: [MatrixChoice], screen: Screen)
   names = choices.map(choice => choice.name()).join(" vs ")
   Console.print("{artwork.describe()}, gamma {@gamma}, {names}")
   view.print_pictures(panels, screen)
-  view.print_errors(panels)
+  view.print_errors(panels, screen)
 }
 
 fn Session.show_error_maps(self, artwork: Artwork, channels: [Channel], screen: Screen) {
@@ -174,5 +174,5 @@ fn Session.show_error_maps(self, artwork: Artwork, channels: [Channel], screen: 
     channels.map(channel => Panel { title: channel.name, preview, layer: :error(channel) }),
     screen,
   )
-  view.print_errors([Panel { title: @matrix.name(), preview }])
+  view.print_errors([Panel { title: @matrix.name(), preview }], screen)
 }

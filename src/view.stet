@@ -159,8 +159,8 @@ fn nearest_byte(intensity: F64) -> u8 {
   u8(intensity.round().to_int(0, 255) else panic("a color is outside 0 to 255"))
 }
 
-// Prints a table for each panel, side by side.
-pub fn print_errors(panels: [Panel]) {
+// Prints a table for each panel, side by side if they fit, and otherwise one below another.
+pub fn print_errors(panels: [Panel], screen: Screen) {
   tables = panels.map(panel => {
     error_table(
       if panels.size > 1 { "{panel.title} error" } else { "error" },
@@ -168,7 +168,10 @@ pub fn print_errors(panels: [Panel]) {
     )
   })
 
-  for row in 0..=Channel.all.size { Console.print(tables.map(lines => lines[row]).join(gap)) }
+  joined = List.filled_by(tables[0].size, row => tables.map(lines => lines[row]).join(gap))
+  is_too_wide = screen.columns is some(columns) and joined[0].char_count() > columns
+  printed = if is_too_wide { tables.flat_map(lines => lines) } else { joined }
+  for line in printed { Console.print(line) }
 }
 
 // Returns a heading and a line for each channel, all of one width.

@@ -53,3 +53,10 @@ test "a terminal without 24-bit color gets colors from its own palette" {
   expect printed([flag], Screen { palette: :ansi16, columns: 80 })
     == ["\u{1b}[0;91m██\u{1b}[0;94m██\u{1b}[0m"]
 }
+
+test "error tables stay side by side down to the last column that holds them" {
+  panels = [panel("a", "000000"), panel("b", "000000")]
+  (columns, line_count) = each((55, 4), (54, 8))
+  print_errors(panels, Screen { palette: :plain, columns })
+  expect Console.print.calls.size == line_count
+}
