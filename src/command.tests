@@ -46,6 +46,11 @@ test "a comparison has one matrix or two" {
   expect parse("compare dots lines bayer2") fails InvalidCommand.unknown_matrix("lines bayer2")
 }
 
+test "vs may follow a tab, or stand on its own line between pasted matrices" {
+  expect parse("compare dots\tvs\tlines") == :compare(some(:preset(:dots)), :preset(:lines))
+  expect parse("compare 0 2\n3 1\nvs\n3 1\n0 2") == parse("compare 0 2 3 1 vs 3 1 0 2")
+}
+
 test "error maps one channel or all three" {
   expect parse("error") == :error([:red, :green, :blue])
   expect parse("error green") == :error([:green])
