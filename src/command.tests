@@ -51,6 +51,26 @@ test "vs may follow a tab, or stand on its own line between pasted matrices" {
   expect parse("compare 0 2\n3 1\nvs\n3 1\n0 2") == parse("compare 0 2 3 1 vs 3 1 0 2")
 }
 
+test "a command means the same whatever white space is between its words" (seed: u64) {
+  var rng = random.new(seed)
+  for line in [
+    "load art.hex",
+    "matrix dots",
+    "matrix 0 2 / 3 1",
+    "crop 1 2 3 4",
+    "crop off",
+    "gamma 2.2",
+    "compare 0 2 3 1",
+    "compare dots 0 2 3 1",
+    "compare dots vs lines",
+    "compare 0 2 / 3 1 vs 3 1 0 2",
+    "error red",
+  ] {
+    spaced = line.words().map(word => word + [" ", "  ", "\t", "\n", " \r\n"][rng.below(5)])
+    expect parse(spaced.join("")) == parse(line)
+  }
+}
+
 test "error maps one channel or all three" {
   expect parse("error") == :error([:red, :green, :blue])
   expect parse("error green") == :error([:green])
