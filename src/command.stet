@@ -120,8 +120,9 @@ spec fn is_typed_as(choice: MatrixChoice, text: [u8]) -> Bool {
 
 // The word vs may be left out after a name, since it's plain where that ends.
 fn parse_comparison(text: Str) -> Command {
-  if text.cut_text(" vs ") is (left, some(right)) {
-    return :compare(parse_matrix(left.trim()), parse_matrix(right.trim()))
+  spaced = text.words().list().join(" ")
+  if spaced.cut_text(" vs ") is (left, some(right)) {
+    return :compare(parse_matrix(left), parse_matrix(right))
   }
 
   (first, rest) = first_word(text)
