@@ -104,6 +104,18 @@ test "a refusal says what's wrong with a matrix or a frame" with scenarios {
   })
 }
 
+test "a refusal shows a color code as text, and stays on one line" with scenarios {
+  conceal = "\u{1b}[8m"
+  (arguments, input) =
+    each(("", "{conceal}paint"), ("", "matrix 0 {conceal}"), ("'{conceal}\nart'", ""))
+  with_tool(() => {
+    write_file("{conceal}\nart", "ff")
+    result = run_command(arguments, input: input)
+    expect result.stderr.contains("\\x1b[8m") and not result.stderr.contains("\u{1b}")
+    expect result.stderr.lines().size == 1
+  })
+}
+
 test "a bad option ends the run" with scenarios {
   with_tool(() => {
     result = run_command("gray.hex --color sometimes")
