@@ -28,7 +28,7 @@ pub fn History.add(edit self, line: Str) {
 }
 
 fn History.give_up(edit self, reason: Str) {
-  io.print_error("dither: this session's history won't be saved: {reason}")
+  Log.line("dither: this session's history won't be saved: {system.unquoted_line(reason)}")
   @has_failed = true
 }
 

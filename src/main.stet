@@ -1,6 +1,7 @@
 // The command line.
 import cli
 import io
+import system
 import ./repl { ColorChoice }
 import ./session { Session }
 
@@ -23,8 +24,5 @@ fn run(options: Options) -> u8 {
 
 fn main() -> u8 {
   options = cli.read<Options>("dither") catch e { return cli.report(e) }
-  run(options) catch e {
-    io.print_error("dither: {e}")
-    2
-  }
+  run(options) catch e { io.report(2, "dither: {system.unquoted_line("{e}")}") }
 }

@@ -1,6 +1,7 @@
 // The loops that read commands, from a person at a terminal or else from a script.
 import io
 import screen_io
+import system
 import terminal
 import extra/prompt
 import ./command as commands { MatrixChoice }
@@ -118,7 +119,7 @@ fn run_line(edit session: Session, line: Str, color: ColorChoice) -> Outcome {
       else => :done
     }
   } catch e {
-    io.print_error("dither: {e}")
+    Log.line("dither: {system.unquoted_line("{e}")}")
     :refused
   }
 }
