@@ -1,8 +1,11 @@
 # Notes
 
 ## Open questions about the spec
-- **How close is "to within the rounding of one step"?** It's taken strictly. Over whole tiles of an n×n matrix, a flat field's average is off by at most 1/(2n²) of a step. A field that cuts through tiles sees only some of the thresholds, and is only promised less than one step.
+- **How close is "to within the rounding of one step"?** It's taken strictly. Over whole tiles of an n×n matrix, a flat field's average is off by at most 1/(2n²) of a step. A field that cuts through tiles sees only some of the thresholds, and is only promised less than one step. One row of `000041` under `lines` loses all its blue, which is ¾ of a step.
 - **Is the "mean error" signed?** The spec doesn't say, so both are printed: `mean` ignores the sign, and `bias` keeps it.
+- **Should several commands that are pasted at the prompt run one by one?** A paste is taken as one command, so that a matrix can be pasted over several lines, and several commands are refused. A line that starts with a command's name could start a new one.
+- **Should the history try harder?** After one failure, even another program holding the file for 2 seconds, the rest of the session isn't saved. It could try again at each line. It also isn't saved on a terminal that can't edit a line, or if the file is a link out of its folder, and it's never trimmed.
+- **Should a frame state its size, or have a limit?** It has neither. So a file that's cut off after a whole row loads as a shorter picture, and `load` reads a file of any size into memory.
 
 ## Rules that must always hold
 1. My custom matrix is accepted exactly when it's n×n and has each of 0 to n²−1 once, so its thresholds average to half a step.
@@ -27,4 +30,4 @@
 - A picture that's too wide for the terminal is drawn at half size, and then if need be in strips, one below another. A comparison's two error tables go one below the other if they don't fit side by side. Headings may wrap, and so may one table on a terminal under about 40 columns.
 - A terminal with only 16 or 256 colors gets the nearest ones, which can hide the pattern. One line says that they're approximate, whether commands are typed or piped.
 - Lines typed at the prompt go in the history, even refused ones. Piped commands don't, and nor do those on a terminal that can't edit a line. If the history can't be read or saved, there's one warning and the session goes on.
-- A refused command prints its reason on standard error, and the next one still runs. Without the prompt, the exit code is then 1. It's 2 for a bad option, or if the frame on the command line can't be loaded.
+- A refused command prints its reason on standard error, as one line with any control characters escaped, and the next one still runs. Without the prompt, the exit code is then 1. It's 2 for a bad option, or if the frame on the command line can't be loaded.
