@@ -1,11 +1,7 @@
 # Notes
 
 ## Open questions about the spec
-- **How close is "to within the rounding of one step"?** It's taken strictly. Over whole tiles of an n×n matrix, a flat field's average is off by at most 1/(2n²) of a step. A field that cuts through tiles sees only some of the thresholds, and is only promised less than one step. One row of `000041` under `lines` loses all its blue, which is ¾ of a step.
-- **Is the "mean error" signed?** The spec doesn't say, so both are printed: `mean` ignores the sign, and `bias` keeps it.
-- **Should several commands that are pasted at the prompt run one by one?** A paste is taken as one command, so that a matrix can be pasted over several lines, and several commands are refused. A line that starts with a command's name could start a new one.
-- **Should the history try harder?** After one failure, even another program holding the file for 2 seconds, the rest of the session isn't saved. It could try again at each line. It also isn't saved on a terminal that can't edit a line, or if the file is a link out of its folder, and it's never trimmed.
-- **Should a frame state its size, or have a limit?** It has neither. So a file that's cut off after a whole row loads as a shorter picture, and `load` reads a file of any size into memory.
+- **Should a PNG that breaks the standard in a harmless way load?** Bytes after its last chunk are ignored, and so are palette entries that its depth can't reach. Anything else counts as damage, even if some paint programs overlook it: a bad checksum on a comment, a chunk out of order, or a `tRNS` chunk beside an alpha channel.
 
 ## Rules that must always hold
 1. My custom matrix is accepted exactly when it's n×n and has each of 0 to n²−1 once, so its thresholds average to half a step.
@@ -14,20 +10,32 @@
 4. A pixel that's packed into a byte unpacks to the same three levels.
 5. A command that's refused changes nothing: I keep my frame, matrix, crop and gamma.
 6. The commands that I typed are there to recall in my next session.
+7. What I save is what I was shown: a `.bin` has exactly those bytes, and a `.png` or `.hex`, loaded again with `nearest` and a gamma of 1, gives exactly those bytes.
+8. Saving never changes the file that my frame was loaded from.
+9. A save that's refused or interrupted leaves any old file whole, and never half of a new one under that name.
 
 ## Other rules
 - A session starts with `bayer4` and a gamma of 1. Only the history is kept between sessions.
 - The entry m of an n×n matrix is a threshold of (m + ½)/n² steps, and higher entries light up first. All three channels use the same entry.
+- A flat field's close bound, 1/(2n²) of a step, is for whole tiles of an n×n matrix. A field that cuts through tiles is only promised less than one step: one row of `000041` under `lines` loses all its blue, which is ¾ of a step.
+- `mean` is unsigned, and `bias` is the same mean with its sign.
 - In `dots`, a dark dot grows outward from the middle of each tile. In `lines`, one row of the tile fills before the next starts.
 - The matrix is tiled from the whole frame's top left corner, so a crop never shifts the pattern.
 - A crop counts from 0 in the whole frame, replaces the last crop, and is refused if it doesn't fit. Errors cover just the crop.
 - Gamma G turns an intensity v into 255 × (v/255)^(1/G), rounded. It replaces the last gamma, and errors are measured from its result.
-- A frame's file is UTF-8, and its lines end in LF, CR LF or CR. A line with no pixels is skipped.
+- A file that begins with PNG's signature is a PNG, whatever its name. Any other is a hex frame.
+- A hex frame is UTF-8, and its lines end in LF, CR LF or CR. A line with no pixels is skipped.
+- A hex frame has no stated size or limit. So one that's cut off after a whole row loads as a shorter picture, and `load` reads a file of any size into memory.
+- A PNG is gray, RGB or indexed, at up to 8 bits a sample, and its stored values are laid over black. It's refused if it's 16-bit, interlaced or damaged, or has more than 16,777,216 pixels. An animated one loads as its still picture.
 - Loading a frame clears the crop, and keeps the matrix and the gamma. The rest of the line is the file's name, with no quotes and no `~`.
+- `save` writes the crop as `show` would draw it, as `.bin`, `.png` or `.hex`, and changes nothing in the session. Its name is read as for `load`. The limit on a PNG's pixels counts just the crop.
+- `save` refuses the frame's own file by any spelling or link. That's the file that was read, even if it's been moved, and whatever is now under the name that was loaded or at the place where that name led. Once another frame is loaded, or the file is deleted, the name is free.
+- `save` writes a new file and renames it over the old one. So it's refused for a file in a folder that can't be written, and for a named pipe. It writes through a symbolic link, and another hard link keeps the old bytes.
 - `compare` and `error` print once, and don't change what's chosen. `vs` may be left out after a name.
-- A tab or a pasted line break separates a command's words as a space does. So a matrix can be pasted over several lines, but only slashes mark its rows.
+- A paste is one command, so several that are pasted at once don't run one by one. A tab or a pasted line break separates a command's words as a space does. So a matrix can be pasted over several lines, but only slashes mark its rows.
 - In a custom matrix, commas may separate the entries, and the slashes may be left out. An entry may have a sign or leading zeros.
 - A picture that's too wide for the terminal is drawn at half size, and then if need be in strips, one below another. A comparison's two error tables go one below the other if they don't fit side by side. Headings may wrap, and so may one table on a terminal under about 40 columns.
 - A terminal with only 16 or 256 colors gets the nearest ones, which can hide the pattern. One line says that they're approximate, whether commands are typed or piped.
-- Lines typed at the prompt go in the history, even refused ones. Piped commands don't, and nor do those on a terminal that can't edit a line. If the history can't be read or saved, there's one warning and the session goes on.
+- Lines typed at the prompt go in the history, even refused ones. Piped commands don't, and nor do those on a terminal that can't edit a line.
+- One failure to read or save the history, even another program holding the file for 2 seconds, stops it for the session. There's one warning, and the session goes on. It isn't saved if the file is a link out of its folder, and it's never trimmed.
 - A refused command prints its reason on standard error, as one line with any control characters escaped, and the next one still runs. Without the prompt, the exit code is then 1. It's 2 for a bad option, or if the frame on the command line can't be loaded.
