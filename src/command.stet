@@ -7,7 +7,7 @@ import ./pixel { Channel }
 import ./presets { Preset }
 
 pub table Verb | operands: Str            | summary: Str {
-  load         | "FILE"                   | "load a frame, with a row of RRGGBB on each line"
+  load         | "FILE"                   | "load a PNG, or a row of RRGGBB on each line"
   show         | ""                       | "print the frame again"
   matrix       | "[MATRIX]"               | "choose the threshold matrix, or open a menu"
   crop         | "X Y WIDTH HEIGHT | off" | "look at one part, counting from 0 0 at top left"

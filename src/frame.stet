@@ -6,6 +6,12 @@ pub type Frame { pub readonly width: Size, pub readonly rows: List<List<Pixel>> 
   claim @width >= 1 and @rows.size >= 1
   claim every row in @rows { row.size == @width }
 
+pub fn Frame.new(width: Length, take rows: List<List<Pixel>>) -> Frame {
+  require rows.size >= 1, rows.all(row => row.size == width)
+
+  Frame { width, rows }
+}
+
 pub fn Frame.height(self) -> Size { @rows.size }
 
 pub fn Frame.map(self, change: fn(Pixel) -> Pixel) -> Frame {

@@ -1,5 +1,6 @@
 // These tests run the real main on a simulated machine.
 import server/scenarios { CommandResult, run_command, start_command, write_file }
+import ./png_writer
 
 const gray = "808080 808080 808080 808080\n"
 
@@ -252,5 +253,49 @@ test "in color, a pixel that's too dark is blue, and one that's too bright is or
   with_tool(() => {
     printed = run_command("gray.hex --color on", input: "crop 0 0 2 1\nerror blue").stdout
     expect printed.contains("\nblue\n\u{1b}[0;38;2;0;73;129m██\u{1b}[0;38;2;126;71;0m██\u{1b}[0m\n")
+  })
+}
+
+test "a PNG acts as a hex frame of the same pixels does, whatever their names" with scenarios {
+  stored: List<u8> = [0, 0xff, 0x80, 0x00, 0x10, 0x20, 0x30, 0, 1, 2, 3, 0x80, 0x80, 0x80]
+  commands = "gamma 2\ncompare dots\ncrop 1 0 1 2\nerror"
+  with_tool(() => {
+    write_file("a.hex", png_writer.file([
+      png_writer.header(2, 2, 8, 2),
+      png_writer.pixel_data(stored),
+    ]))
+    write_file("a.png", "ff8000 102030\n010203 808080")
+    expected = output("load a.png\n{commands}")
+    expect output("load a.hex\n{commands}") == expected
+    expect run_command("a.hex", input: commands) == CommandResult { stdout: expected }
+  })
+}
+
+test "a refusal says what's wrong with a PNG, or with a file that's neither kind" with scenarios {
+  (contents, reason) = each(
+    (
+      png_writer.file([png_writer.header(1, 1, 16, 2)]),
+      "this PNG is 16-bit; export it at 8 bits a sample",
+    ),
+    (
+      png_writer.file([png_writer.header(1, 1, 8, 2, [0, 0, 1])]),
+      "this PNG is interlaced; export it without interlacing",
+    ),
+    (
+      png_writer.file([png_writer.header(4097, 4096, 8, 2)]),
+      "4097×4096 is too large for a PNG, which may have 16,777,216 pixels",
+    ),
+    (
+      png_writer.file([png_writer.header(1, 1, 8, 2)]),
+      "this PNG is damaged: it has too little pixel data",
+    ),
+    ([0xff, 0xd8, 0xff], "it isn't UTF-8 text"),
+  )
+  with_tool(() => {
+    write_file("art", contents)
+    stderr = "dither: \"art\": {reason}\n"
+    expect run_command("art") == CommandResult { exit_code: 2, stderr }
+    expect run_command("gray.hex", input: "load art\nshow")
+      == CommandResult { exit_code: 1, stdout: output("load gray.hex\nshow"), stderr }
   })
 }

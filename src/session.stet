@@ -7,6 +7,7 @@ import ./frame as frames { Area, Frame }
 import ./gamma as gammas { Gamma }
 import ./matrix { Matrix }
 import ./pixel { Channel, unpack }
+import ./png
 import ./preview { Preview }
 import ./view { Panel, Screen }
 
@@ -92,8 +93,14 @@ spec fn is_possible(command: Command, session: Session) -> Bool {
 
 // The name comes from the person at the keyboard, who may load any file that they can read.
 fn read_frame(name: Str) -> Frame {
-  text = io.read_text(system.any_path(name)) catch e { fail Refusal.cannot_load("{e}") }
-  frames.parse(text) catch e { fail Refusal.cannot_load("\"{name}\": {e}") }
+  path = system.any_path(name)
+  {
+    contents = io.read(path)
+    if png.has_signature(contents) { return png.decode(contents) }
+    frames.parse(contents.utf8() else fail io.error(path, :not_utf8))
+  } catch e {
+    fail Refusal.cannot_load(if e is io.Error(_) { "{e}" } else { "\"{name}\": {e}" })
+  }
 }
 
 fn cropped(take frame: Frame, crop: Area?) -> Artwork {

@@ -1,0 +1,190 @@
+// Frames in the PNG format: https://www.w3.org/TR/png-3/
+import crc
+import cursor
+import gzip
+import ./frame { Frame }
+import ./pixel { Pixel }
+
+const signature: [u8; 8] = [0x89, 'P', 'N', 'G', '\r', '\n', 0x1a, '\n']
+const max_pixels = 16_777_216
+
+pub fn has_signature(file: [u8]) -> Bool { file.starts_with(signature) }
+
+pub type RefusedPng =
+  | sixteen_bit
+  | interlaced
+  | too_large(width: Int, height: Int)
+  | damaged(Damage)
+
+pub table Damage  | reason: Str {
+  cut_short       | "the file is cut short"
+  bad_checksum    | "it has a bad checksum"
+  bad_header      | "its header isn't valid"
+  bad_chunks      | "it has a chunk that's unknown, repeated or out of order"
+  bad_compression | "its pixel data can't be decompressed"
+  too_much_data   | "it has too much pixel data"
+  too_little_data | "it has too little pixel data"
+  bad_filter      | "a row has an unknown filter"
+}
+
+pub RefusedPng is Shown {
+  fn text(self) -> Text {
+    match self {
+      :sixteen_bit => "this PNG is 16-bit; export it at 8 bits a sample"
+      :interlaced => "this PNG is interlaced; export it without interlacing"
+      :too_large(width, height) =>
+        "{width}×{height} is too large for a PNG, which may have {max_pixels.with_commas()} pixels"
+      :damaged(damage) => "this PNG is damaged: {damage.reason}"
+    }
+  }
+}
+
+// `samples` is how many numbers a pixel has.
+table ColorType | code: u8 | samples: Int {
+  gray          | 0        | 1
+  rgb           | 2        | 3
+}
+
+type Side = Int where 1 <= it <= max_pixels
+type Depth = Int where 1 <= it <= 8
+
+// `depth` is how many bits a sample has.
+data Header { width: Side, height: Side, depth: Depth, color_type: ColorType }
+
+fn Header.pixel_bits(self) -> Int { @depth * @color_type.samples }
+
+// A stored row is a byte that names its filter, and then its samples, padded to a whole byte.
+fn Header.row_size(self) -> Int { 1 + (@width * @pixel_bits()).ceil_div(8) }
+
+pub fn decode(file: [u8]) -> Frame {
+  require has_signature(file)
+
+  chunks = read_chunks(file[signature.size..]) catch cursor.Error(_) {
+    fail RefusedPng.damaged(:cut_short)
+  }
+
+  header = parse_header(chunks.header)
+  var stored = decompress(chunks.pixel_data, header.height * header.row_size())
+  unfilter(edit stored, header)
+  Frame(header.width, List.filled_by(header.height, y => {
+    row = stored[y * header.row_size() + 1..(y + 1) * header.row_size()]
+    List.filled_by(header.width, x => pixel_at(row, x, header))
+  }))
+}
+
+// The contents of the chunks that decide the pixels.
+data Chunks { header: [u8], pixel_data: List<u8> = [] }
+
+fn read_chunks(bytes: [u8]) -> Chunks {
+  var input = cursor.new(bytes)
+  ("IHDR", header) = read_chunk(edit input) else fail RefusedPng.damaged(:bad_header)
+
+  var chunks = Chunks { header }, has_begun_pixels = false, has_ended_pixels = false
+  loop {
+    (kind, body) = read_chunk(edit input)
+    match kind {
+      "IEND" => return chunks
+      "IDAT" if not has_ended_pixels => {
+        chunks.pixel_data.extend(body)
+        has_begun_pixels = true
+      }
+      // A small first letter marks a chunk that a reader may skip, such as a color profile.
+      _ if kind[0] is 'a'..='z' => has_ended_pixels = has_begun_pixels
+      else => fail RefusedPng.damaged(:bad_chunks)
+    }
+  }
+}
+
+// Returns the next chunk's kind and its contents.
+fn read_chunk(edit input: cursor.Cursor) -> ([u8], [u8]) {
+  size = input.be32()
+  checked = input.bytes(4 + Int(size))
+  if input.be32() != crc.crc32(0, checked) { fail RefusedPng.damaged(:bad_checksum) }
+  (checked[..4], checked[4..])
+}
+
+fn parse_header(bytes: [u8]) -> Header {
+  invalid = RefusedPng.damaged(:bad_header)
+  if bytes.size != 13 { fail invalid }
+  (width, height) = (Int(bytes.load_be32(0)), Int(bytes.load_be32(4)))
+
+  // There's only one method of compression, and one of filtering.
+  [depth, code, 0, 0, interlacing] = bytes[8..] else fail invalid
+  color_type = ColorType.all.first_where(known => known.code == code) else fail invalid
+  if width == 0 or height == 0 or interlacing > 1 { fail invalid }
+  if depth == 16 { fail RefusedPng.sixteen_bit }
+  if not (depth == 8 or (depth is 1 | 2 | 4 and color_type.samples == 1)) { fail invalid }
+  if interlacing == 1 { fail RefusedPng.interlaced }
+  if width > max_pixels / height { fail RefusedPng.too_large(width, height) }
+  Header { width, height, depth, color_type }
+}
+
+// This stops at the size that the header calls for, so a tiny file can't unpack without end.
+fn decompress(compressed: [u8], size: Size) -> List<u8> {
+  stored = gzip.decompress(compressed, max_output: size, format: :zlib) catch e {
+    fail RefusedPng.damaged(match e {
+      :too_big | :trailing_data => :too_much_data
+      :truncated => :too_little_data
+      :bad_checksum => :bad_checksum
+      :corrupt | :needs_dictionary => :bad_compression
+    })
+  }
+
+  if stored.size != size { fail RefusedPng.damaged(:too_little_data) }
+  stored
+}
+
+// A filter predicts each byte from those of the pixels beside and above it, and what's stored is
+// the difference. The cases are in the order of their codes.
+type Filter = unfiltered | sub | up | average | paeth
+
+fn Filter.predict(self, left: u8, above: u8, corner: u8) -> u8 {
+  match self {
+    :unfiltered => 0
+    :sub => left
+    :up => above
+    :average => u8((Int(left) + above) / 2)
+    :paeth => {
+      estimate = Int(left) + above - corner
+      (to_left, to_above) = ((estimate - left).abs(), (estimate - above).abs())
+      nearest = min(min(to_left, to_above), (estimate - corner).abs())
+      if to_left == nearest { left } else if to_above == nearest { above } else { corner }
+    }
+  }
+}
+
+fn unfilter(edit stored: [u8], header: Header) {
+  require stored.size == header.height * header.row_size()
+
+  (across, down) = (header.pixel_bits().ceil_div(8), header.row_size())
+  for y in 0..header.height {
+    start = y * down
+    filter = Filter.all.get(stored[start]) else fail RefusedPng.damaged(:bad_filter)
+    for at in start + 1..start + down {
+      has_left = at - across > start
+      stored[at] = stored[at] +% filter.predict(
+        if has_left { stored[at - across] } else { 0 },
+        if y > 0 { stored[at - down] } else { 0 },
+        if has_left and y > 0 { stored[at - down - across] } else { 0 },
+      )
+    }
+  }
+}
+
+fn pixel_at(row: [u8], x: Size, header: Header) -> Pixel {
+  at = x * header.color_type.samples
+  match header.color_type {
+    :gray => gray(u8(Int(sample_at(row, at, header.depth)) * 255 / top_sample(header.depth)))
+    :rgb => Pixel { red: row[at], green: row[at + 1], blue: row[at + 2] }
+  }
+}
+
+// Samples of fewer than 8 bits share a byte, with the first in its highest bits.
+fn sample_at(row: [u8], index: Size, depth: Depth) -> u8 {
+  bit = index * depth
+  (row[bit / 8] <<% (bit % 8)) >> (8 - depth)
+}
+
+fn top_sample(depth: Depth) -> u8 { u8(0xff) >> (8 - depth) }
+
+fn gray(intensity: u8) -> Pixel { Pixel { red: intensity, green: intensity, blue: intensity } }

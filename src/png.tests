@@ -1,0 +1,148 @@
+import random
+import ./frame as frames
+import ./png_writer as writer { chunk, header, pixel_data }
+
+// Returns the rows of the PNG with these chunks.
+fn loaded(chunks: [List<u8>]) -> List<List<Pixel>> { decode(writer.file(chunks)).rows }
+
+fn rows_of(hex: Str) -> List<List<Pixel>> { frames.parse(hex).rows }
+
+test "gray of fewer bits is scaled so that its top value is 255" {
+  expect loaded([header(2, 1, 1, 0), pixel_data([0, 0b01_000000])]) == rows_of("000000 ffffff")
+  expect loaded([header(2, 1, 2, 0), pixel_data([0, 0b01_11_0000])]) == rows_of("555555 ffffff")
+  expect loaded([header(2, 1, 4, 0), pixel_data([0, 0x7f])]) == rows_of("777777 ffffff")
+}
+
+test "a gamma, a profile, a comment and bytes after the end are ignored" {
+  extra = chunk(each("gAMA", "iCCP", "sRGB", "sBIT", "bKGD", "tEXt", "prVt"), [0, 0, 0xb1, 0x8f])
+  file = writer.file([header(1, 1, 8, 2), extra, pixel_data([0, 1, 128, 254]), extra])
+  expect decode(concat([file, each("", "\n")])).rows == rows_of("0180fe")
+}
+
+table Form | code: u8 | depth: u8 | samples: Int {
+  gray1    | 0        | 1         | 1
+  gray2    | 0        | 2         | 1
+  gray4    | 0        | 4         | 1
+  gray8    | 0        | 8         | 1
+  rgb      | 2        | 8         | 3
+}
+
+type Extent = Int where 1 <= it <= 11
+
+// A picture's samples, pixel by pixel.
+data Painting { form: Form, rows: List<List<List<Int>>> }
+
+// With few values, a filter's neighbors tie.
+fn paint(form: Form, width: Extent, height: Extent, edit rng: random.Rng) -> Painting {
+  values = min(1 << form.depth, [4, 256][rng.below(2)])
+  rows = List.filled_by(height, _ => {
+    List.filled_by(width, _ => List.filled_by(form.samples, _ => rng.below(values)))
+  })
+
+  Painting { form, rows }
+}
+
+// Each row gets any filter, and the pixel data is split anywhere.
+fn Painting.chunks(self, edit rng: random.Rng) -> List<List<u8>> {
+  rows = @rows.map(row => writer.packed(row.flat_map(samples => samples), @form.depth))
+  filters = rows.map(_ => rng.below(5))
+  data = writer.compressed(writer.filtered(rows, filters, @form.samples))
+  cut = rng.below(data.size + 1)
+  [
+    header(u32(@rows[0].size), u32(@rows.size), @form.depth, @form.code),
+    chunk("IDAT", data[..cut]),
+    chunk("IDAT", data[cut..]),
+  ]
+}
+
+// What the ticket says a pixel becomes, in floating point.
+fn Painting.expected(self, samples: [Int]) -> Pixel {
+  top = F64((1 << @form.depth) - 1)
+  values = samples.map(sample => F64(sample) / top * 255)
+  color = if @form.code == 0 { [values[0]; 3] } else { [values[0], values[1], values[2]] }
+  bytes = color.map(value => u8(value.round().to_int() else panic("not a number")))
+  Pixel { red: bytes[0], green: bytes[1], blue: bytes[2] }
+}
+
+test "any picture loads as its pixels, in every form" (width: Extent, height: Extent, seed: u64) {
+  var rng = random.new(seed)
+  for form in Form.all {
+    painting = paint(form, width, height, edit rng)
+    expect loaded(painting.chunks(edit rng))
+      == painting.rows.map(row => row.map(samples => painting.expected(samples)))
+  }
+}
+
+test "a 16-bit or an interlaced PNG is refused as that" {
+  code: u8 = each(0, 2)
+  expect loaded([header(1, 1, 16, code), pixel_data([0, 0, 0])]) fails RefusedPng.sixteen_bit
+  expect loaded([header(1, 1, 8, code, [0, 0, 1]), pixel_data([0, 0])]) fails RefusedPng.interlaced
+}
+
+test "a PNG with too many pixels is refused by its header" {
+  (width, height): (u32, u32) =
+    each((4097, 4096), (16_777_217, 1), (1, 16_777_217), (65536, 65536), (0xffff_ffff, 0xffff_ffff))
+  expect loaded([header(width, height, 8, 2), pixel_data([0])]) fails RefusedPng.too_large(
+    width, height,
+  )
+}
+
+test "a PNG at the limit gets past its header" {
+  (width, height): (u32, u32) = each((4096, 4096), (16_777_216, 1), (1, 16_777_216))
+  expect loaded([header(width, height, 1, 0), pixel_data([0])]) fails :damaged(:too_little_data)
+}
+
+fn damage_in(chunks: [List<u8>]) -> Damage? {
+  _ = loaded(chunks) catch :damaged(damage) { return damage }
+  none
+}
+
+test "a header that the standard doesn't allow is damage" {
+  invalid = each(
+    header(0, 1, 8, 0),
+    header(1, 0, 8, 0),
+    header(1, 1, 0, 0),
+    header(1, 1, 3, 0),
+    header(1, 1, 4, 2),
+    header(1, 1, 8, 1),
+    header(1, 1, 8, 0, [1, 0, 0]),
+    header(1, 1, 8, 0, [0, 1, 0]),
+    header(1, 1, 8, 0, [0, 0, 2]),
+    header(1, 1, 8, 0, [0, 0]),
+    chunk("tEXt", "a"),
+  )
+  expect damage_in([invalid, pixel_data([0, 0])]) == :bad_header
+}
+
+test "pixel data has to be whole, and just what the header calls for" {
+  one = header(1, 1, 8, 0)
+  data = writer.compressed([0, 7])
+  expect damage_in([one, chunk("IDAT", data)]) is none
+  expect damage_in([one]) == :too_little_data
+  expect damage_in([one, pixel_data([0])]) == :too_little_data
+  expect damage_in([one, chunk("IDAT", data[..data.size - 1])]) == :too_little_data
+  expect damage_in([one, pixel_data([0, 7, 0])]) == :too_much_data
+  expect damage_in([one, chunk("IDAT", data), chunk("IDAT", data)]) == :too_much_data
+  expect damage_in([one, chunk("IDAT", data[..data.size - 1] + [0xff])]) == :bad_checksum
+  expect damage_in([one, chunk("IDAT", "not compressed")]) == :bad_compression
+  expect damage_in([one, pixel_data([5, 7])]) == :bad_filter
+}
+
+test "a chunk that's needed has to be known, and in its place" {
+  (one, data) = (header(1, 1, 8, 0), pixel_data([0, 7]))
+  expect damage_in([one, one, data]) == :bad_chunks
+  expect damage_in([one, chunk("NEWS", []), data]) == :bad_chunks
+  expect damage_in([one, chunk("IDAT", []), chunk("tEXt", "a"), data]) == :bad_chunks
+}
+
+test "a file that's cut anywhere, or has any bit flipped, is refused as damaged" {
+  file = writer.file([header(2, 1, 8, 0), chunk("tEXt", "a"), pixel_data([0, 7, 9])])
+  for at in signature.size..file.size {
+    expect decode(file[..at]) fails :damaged(:cut_short)
+    for bit in 0..8 {
+      var flipped = copy file
+      flipped[at] ^= 1 << bit
+      expect decode(flipped) fails :damaged(:cut_short | :bad_checksum)
+    }
+  }
+}
