@@ -1,7 +1,7 @@
 # Notes
 
 ## Open questions about the spec
-- **Should a PNG that breaks the standard in a harmless way load?** Bytes after its last chunk are ignored, and so are palette entries that its depth can't reach. Anything else counts as damage, even if some paint programs overlook it: a bad checksum on a comment, a chunk out of order, or a `tRNS` chunk beside an alpha channel.
+- **Should a PNG that breaks the standard in a harmless way load?** What no pixel needs is ignored: bytes after the last chunk, and a palette or entries that go unused. But some slips that a paint program may overlook count as damage: a bad checksum on a comment, a palette or transparency after the pixels, and a `tRNS` chunk beside an alpha channel.
 
 ## Rules that must always hold
 1. My custom matrix is accepted exactly when it's n×n and has each of 0 to n²−1 once, so its thresholds average to half a step.

@@ -3,7 +3,7 @@ import crc
 import cursor
 import gzip
 import ./frame { Frame }
-import ./pixel { Pixel }
+import ./pixel { Channel, Pixel }
 
 const signature: [u8; 8] = [0x89, 'P', 'N', 'G', '\r', '\n', 0x1a, '\n']
 const max_pixels = 16_777_216
@@ -16,15 +16,18 @@ pub type RefusedPng =
   | too_large(width: Int, height: Int)
   | damaged(Damage)
 
-pub table Damage  | reason: Str {
-  cut_short       | "the file is cut short"
-  bad_checksum    | "it has a bad checksum"
-  bad_header      | "its header isn't valid"
-  bad_chunks      | "it has a chunk that's unknown, repeated or out of order"
-  bad_compression | "its pixel data can't be decompressed"
-  too_much_data   | "it has too much pixel data"
-  too_little_data | "it has too little pixel data"
-  bad_filter      | "a row has an unknown filter"
+pub table Damage   | reason: Str {
+  cut_short        | "the file is cut short"
+  bad_checksum     | "it has a bad checksum"
+  bad_header       | "its header isn't valid"
+  bad_chunks       | "it has a chunk that's unknown, repeated or out of order"
+  bad_compression  | "its pixel data can't be decompressed"
+  too_much_data    | "it has too much pixel data"
+  too_little_data  | "it has too little pixel data"
+  bad_filter       | "a row has an unknown filter"
+  bad_palette      | "its palette is missing or isn't valid"
+  bad_index        | "an index is outside its palette"
+  bad_transparency | "its transparency doesn't fit its colors"
 }
 
 pub RefusedPng is Shown {
@@ -43,6 +46,9 @@ pub RefusedPng is Shown {
 table ColorType | code: u8 | samples: Int {
   gray          | 0        | 1
   rgb           | 2        | 3
+  indexed       | 3        | 1
+  gray_alpha    | 4        | 2
+  rgb_alpha     | 6        | 4
 }
 
 type Side = Int where 1 <= it <= max_pixels
@@ -64,16 +70,22 @@ pub fn decode(file: [u8]) -> Frame {
   }
 
   header = parse_header(chunks.header)
+  colors = read_colors(header, chunks)
   var stored = decompress(chunks.pixel_data, header.height * header.row_size())
   unfilter(edit stored, header)
   Frame(header.width, List.filled_by(header.height, y => {
     row = stored[y * header.row_size() + 1..(y + 1) * header.row_size()]
-    List.filled_by(header.width, x => pixel_at(row, x, header))
+    List.filled_by(header.width, x => colors.pixel_at(row, x, header.depth))
   }))
 }
 
 // The contents of the chunks that decide the pixels.
-data Chunks { header: [u8], pixel_data: List<u8> = [] }
+data Chunks {
+  header: [u8],
+  palette: [u8]? = none,
+  transparency: [u8]? = none,
+  pixel_data: List<u8> = [],
+}
 
 fn read_chunks(bytes: [u8]) -> Chunks {
   var input = cursor.new(bytes)
@@ -84,6 +96,14 @@ fn read_chunks(bytes: [u8]) -> Chunks {
     (kind, body) = read_chunk(edit input)
     match kind {
       "IEND" => return chunks
+      "PLTE" if chunks.palette is none and not has_begun_pixels => chunks.palette = body
+      "tRNS" => {
+        if chunks.transparency is not none or has_begun_pixels {
+          fail RefusedPng.damaged(:bad_chunks)
+        }
+
+        chunks.transparency = body
+      }
       "IDAT" if not has_ended_pixels => {
         chunks.pixel_data.extend(body)
         has_begun_pixels = true
@@ -171,12 +191,66 @@ fn unfilter(edit stored: [u8], header: Header) {
   }
 }
 
-fn pixel_at(row: [u8], x: Size, header: Header) -> Pixel {
-  at = x * header.color_type.samples
-  match header.color_type {
-    :gray => gray(u8(Int(sample_at(row, at, header.depth)) * 255 / top_sample(header.depth)))
-    :rgb => Pixel { red: row[at], green: row[at + 1], blue: row[at + 2] }
+// How a pixel's samples give its color. With one sample, whether it's a gray or an index, that's by
+// looking it up. `clear` is an RGB picture's transparent color.
+type Colors = lookup(List<Pixel>) | rgb(clear: Pixel?) | gray_alpha | rgb_alpha
+
+fn read_colors(header: Header, chunks: Chunks) -> Colors {
+  // A transparent gray or color has two bytes for each sample, of which only the low bits count.
+  match (header.color_type, chunks.transparency) {
+    (:gray, none) => :lookup(grays(header.depth, none))
+    (:gray, some([_, clear])) => :lookup(grays(header.depth, clear & top_sample(header.depth)))
+    (:rgb, none) => :rgb(none)
+    (:rgb, some([_, red, _, green, _, blue])) => :rgb(Pixel { red, green, blue })
+    (:indexed, alphas) => :lookup(read_palette(chunks.palette else [], alphas else []))
+    (:gray_alpha, none) => :gray_alpha
+    (:rgb_alpha, none) => :rgb_alpha
+    else => fail RefusedPng.damaged(:bad_transparency)
   }
+}
+
+fn grays(depth: Depth, clear: u8?) -> List<Pixel> {
+  top = Int(top_sample(depth))
+  List.filled_by(
+    top + 1,
+    sample => gray(if clear == u8(sample) { 0 } else { u8(sample * 255 / top) }),
+  )
+}
+
+// The entries that have no alpha are opaque.
+fn read_palette(bytes: [u8], alphas: [u8]) -> List<Pixel> {
+  count = bytes.size / 3
+  if bytes.size % 3 != 0 or not (1 <= count <= 256) { fail RefusedPng.damaged(:bad_palette) }
+  if alphas.size > count { fail RefusedPng.damaged(:bad_transparency) }
+  List.filled_by(count, index => over_black(rgb_at(bytes, 3 * index), alphas.get(index) else 255))
+}
+
+fn Colors.pixel_at(self, row: [u8], x: Size, depth: Depth) -> Pixel {
+  match self {
+    :lookup(pixels) => pixels.get(sample_at(row, x, depth)) else fail RefusedPng.damaged(:bad_index)
+    :rgb(clear) => if clear == rgb_at(row, 3 * x) { gray(0) } else { rgb_at(row, 3 * x) }
+    :gray_alpha => over_black(gray(row[2 * x]), row[2 * x + 1])
+    :rgb_alpha => over_black(rgb_at(row, 4 * x), row[4 * x + 3])
+  }
+}
+
+fn over_black(pixel: Pixel, alpha: u8) -> Pixel {
+  // Each channel is value × alpha / 255, to within a half.
+  claim every channel: Channel {
+    -127 <= 255 * result.intensity(channel) - pixel.intensity(channel) * alpha <= 127
+  }
+
+  Pixel {
+    red: fade(pixel.red, alpha),
+    green: fade(pixel.green, alpha),
+    blue: fade(pixel.blue, alpha),
+  }
+}
+
+fn fade(value: u8, alpha: u8) -> u8 { u8((Int(value) * alpha + 127) / 255) }
+
+fn rgb_at(bytes: [u8], at: Size) -> Pixel {
+  Pixel { red: bytes[at], green: bytes[at + 1], blue: bytes[at + 2] }
 }
 
 // Samples of fewer than 8 bits share a byte, with the first in its highest bits.
