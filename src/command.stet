@@ -1,7 +1,7 @@
 // The commands that a user types.
 import unicode
-import ./frame { Area, Length, Offset }
 import ./gamma { Gamma }
+import ./grid { Area, Length, Offset }
 import ./matrix as matrices { Matrix }
 import ./pixel { Channel }
 import ./presets { Preset }

@@ -1,5 +1,6 @@
 // Ordered dithering onto the 3-3-2 framebuffer. The arithmetic is all in integers, so it's exact.
 import ./frame { Frame }
+import ./grid { Grid }
 import ./matrix { Matrix }
 import ./pixel { Channel, Levels, Pixel, pack, unpack }
 
@@ -43,31 +44,28 @@ fn dither_pixel(pixel: Pixel, entry: Int, count: Size) -> u8 {
   })
 }
 
-// Returns the framebuffer's rows, with a packed byte for each pixel.
-pub fn dither(frame: Frame, matrix: Matrix) -> List<List<u8>> {
+// Returns the framebuffer, with a packed byte for each pixel.
+pub fn dither(frame: Frame, matrix: Matrix) -> Grid<u8> {
   claim never panics
-  claim result.size == frame.rows.size
-  claim every row in result { row.size == frame.width }
-  claim every y in 0..frame.rows.size, x in 0..frame.width, channel: Channel {
+  claim result.width == frame.width and result.height == frame.height
+  claim every y in 0..frame.height, x in 0..frame.width, channel: Channel {
     is_within_a_step(
-      unpack(result[y][x]).level(channel),
-      frame.rows[y][x].intensity(channel),
+      unpack(result.at(x, y)).level(channel),
+      frame.at(x, y).intensity(channel),
       channel,
     )
   }
 
-  claim every y in 0..frame.rows.size, x in 0..frame.width, channel: Channel {
-    unpack(result[y][x]).level(channel) == exact_level(
-      frame.rows[y][x].intensity(channel),
+  claim every y in 0..frame.height, x in 0..frame.width, channel: Channel {
+    unpack(result.at(x, y)).level(channel) == exact_level(
+      frame.at(x, y).intensity(channel),
       channel,
       matrix.entries[y % matrix.side * matrix.side + x % matrix.side],
       matrix.entries.size,
     )
   }
 
-  List.filled_by(frame.height(), y => {
-    List.filled_by(frame.width, x => {
-      dither_pixel(frame.rows[y][x], matrix.entry_at(x, y), matrix.entries.size)
-    })
+  Grid.filled_by(frame.width, frame.height, (x, y) => {
+    dither_pixel(frame.at(x, y), matrix.entry_at(x, y), matrix.entries.size)
   })
 }

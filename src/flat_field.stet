@@ -1,6 +1,7 @@
 // The proof that dithering keeps the average of a flat field. Nothing here runs.
 import ./dither { dither, exact_level }
 import ./frame { Frame }
+import ./grid { Grid }
 import ./matrix { Matrix }
 import ./pixel { Channel, unpack }
 
@@ -15,31 +16,28 @@ pub proof fn keeps_its_average(
   across: Int,
   down: Int,
 ) {
-  require frame.width == across * matrix.side, frame.rows.size == down * matrix.side
-  require every row in frame.rows {
-    every pixel in row { pixel.intensity(channel) == intensity }
-  }
+  require frame.width == across * matrix.side, frame.height == down * matrix.side
+  require every pixel in frame.cells { pixel.intensity(channel) == intensity }
 
-  claim total_level(dither(frame, matrix), channel)
+  claim total_level(rows_of(dither(frame, matrix)), channel)
     == across * down * rounded_total(intensity, channel, matrix.entries.size)
 
   spec tile =
     matrix.entries.map(entry => exact_level(intensity, channel, entry, matrix.entries.size))
   tile_total(matrix, channel, intensity)
-  tiled_total(dither(frame, matrix), channel, tile, matrix.side, across, down)
+  tiled_total(rows_of(dither(frame, matrix)), channel, tile, matrix.side, across, down)
 }
 
 // A flat field of any size, even one that cuts through tiles, moves by less than a step on average.
 pub proof fn stays_within_a_step(frame: Frame, matrix: Matrix, channel: Channel, intensity: u8) {
-  require every row in frame.rows {
-    every pixel in row { pixel.intensity(channel) == intensity }
-  }
+  require every pixel in frame.cells { pixel.intensity(channel) == intensity }
 
-  spec count = frame.width * frame.rows.size
-  claim (255 * total_level(dither(frame, matrix), channel) - count * intensity * channel.top).abs()
-    < 255 * count
+  spec count = frame.width * frame.height
+  claim (
+    255 * total_level(rows_of(dither(frame, matrix)), channel) - count * intensity * channel.top
+  ).abs() < 255 * count
 
-  spec rows = dither(frame, matrix)
+  spec rows = rows_of(dither(frame, matrix))
   spec low = intensity * channel.top - 254
   spec high = intensity * channel.top + 254
   prove every y in 0..rows.size {
@@ -56,6 +54,10 @@ proof fn scaled_sum_bounds(terms: [Int], low: Int, high: Int) {
   claim terms.size * low <= 255 * terms.sum() <= terms.size * high
 
   if terms.size > 0 { scaled_sum_bounds(terms[..terms.size - 1], low, high) }
+}
+
+spec fn rows_of(bytes: Grid<u8>) -> [List<u8>] {
+  range_list(0, bytes.height).map(y => range_list(0, bytes.width).map(x => bytes.at(x, y)))
 }
 
 spec fn total_level(rows: [List<u8>], channel: Channel) -> Int {

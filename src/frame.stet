@@ -1,41 +1,9 @@
 // Frames, and the hex format that they're stored in.
+import ./grid { Grid }
 import ./pixel { Pixel }
 
 // A rectangle of at least one pixel, with its top row first.
-pub type Frame { pub readonly width: Size, pub readonly rows: List<List<Pixel>> }
-  claim @width >= 1 and @rows.size >= 1
-  claim every row in @rows { row.size == @width }
-
-pub fn Frame.new(width: Length, take rows: List<List<Pixel>>) -> Frame {
-  require rows.size >= 1, rows.all(row => row.size == width)
-
-  Frame { width, rows }
-}
-
-pub fn Frame.height(self) -> Size { @rows.size }
-
-pub fn Frame.map(self, change: fn(Pixel) -> Pixel) -> Frame {
-  Frame { width: @width, rows: @rows.map(row => row.map(change)) }
-}
-
-pub type Length = Int where it >= 1
-pub type Offset = Int where it >= 0
-
-// A part of a frame. `x` and `y` are its top left pixel, counted from 0.
-pub data Area { x: Offset, y: Offset, width: Length, height: Length }
-
-pub fn Frame.whole_area(self) -> Area {
-  claim @contains(result)
-
-  Area { x: 0, y: 0, width: @width, height: @height() }
-}
-
-pub fn Frame.contains(self, area: Area) -> Bool {
-  claim result == (area.x + area.width <= @width and area.y + area.height <= @rows.size)
-  claim never panics
-
-  area.x <= @width - area.width and area.y <= @height() - area.height
-}
+pub type Frame = Grid<Pixel>
 
 pub type InvalidFrame =
   | empty
@@ -57,17 +25,18 @@ pub InvalidFrame is Shown {
 pub fn parse(text: Str) -> Frame {
   claim never panics
 
-  var rows = List<List<Pixel>>(), width: Size = 0
+  var cells = List<Pixel>(), width: Size = 0, height: Size = 0
   for index, line in split_lines(text) {
     pixels = parse_row(line.cut(';').0, index + 1)
     if pixels.is_empty() { continue }
-    if rows.is_empty() { width = pixels.size }
+    if height == 0 { width = pixels.size }
     if pixels.size != width { fail InvalidFrame.uneven_row(index + 1, pixels.size, width) }
-    rows.push(pixels)
+    cells.extend(pixels)
+    height += 1
   }
 
-  if rows.is_empty() { fail InvalidFrame.empty }
-  Frame { width, rows }
+  if height == 0 { fail InvalidFrame.empty }
+  Grid(width, height, cells)
 }
 
 // A line ends in LF, CR LF or CR. `lines` leaves a CR by itself, which would pass for a space.

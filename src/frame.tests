@@ -1,7 +1,9 @@
+import ./grid_rows { rows_of }
+
 test "comments, blank lines, capitals, CR LF and a byte order mark are allowed" {
   frame = parse("\u{feff}; a title\r\n\r\nff8000\t0000FF ; the top row\r\n010203 aBcDeF")
   expect frame.width == 2
-  expect frame.rows == [
+  expect rows_of(frame) == [
     [Pixel { red: 255, green: 128, blue: 0 }, Pixel { red: 0, green: 0, blue: 255 }],
     [Pixel { red: 1, green: 2, blue: 3 }, Pixel { red: 0xab, green: 0xcd, blue: 0xef }],
   ]
@@ -10,7 +12,7 @@ test "comments, blank lines, capitals, CR LF and a byte order mark are allowed" 
 test "a carriage return by itself ends a row, and a comment" {
   expected = parse("ff0000 00ff00\n0000ff ffffff\n")
   comment = each("", " ; the top row")
-  expect parse("ff0000 00ff00{comment}\r0000ff ffffff\r").rows == expected.rows
+  expect parse("ff0000 00ff00{comment}\r0000ff ffffff\r") == expected
 }
 
 test "a bad pixel is reported by its place in the file" {
@@ -31,7 +33,7 @@ fn hex(pixel: Pixel) -> Text {
 test "what's written in the format reads back" (first: [Pixel; 3], others: List<[Pixel; 3]>) {
   var rows = others.map(row => copy row[..])
   rows.insert(0, copy first[..])
-  expect parse(rows.map(row => row.map(hex).join(" ")).join("\n")).rows == rows
+  expect rows_of(parse(rows.map(row => row.map(hex).join(" ")).join("\n"))) == rows
 }
 
 table LineEnd | text: Str {
@@ -60,7 +62,11 @@ fn Line.text(self) -> Text {
 test "each line with pixels is one row, however the lines end" (lines: List<Line>) {
   text = lines.map(line => line.text()).join("")
   rows = lines.filter_map(line => line.row.map(row => copy row[..]))
-  if rows.is_empty() { expect parse(text) fails :empty } else { expect parse(text).rows == rows }
+  if rows.is_empty() {
+    expect parse(text) fails :empty
+  } else {
+    expect rows_of(parse(text)) == rows
+  }
 }
 
 test "a mistake is reported on its own line, however the lines end" (lines: List<Line>) {

@@ -7,9 +7,9 @@ pub type Gamma = F64 where it > 0 and it.is_finite()
 
 pub fn apply(gamma: Gamma, frame: Frame) -> Frame {
   // Each pixel stays where it is, and each of its channels goes through the same curve.
-  claim result.width == frame.width and result.rows.size == frame.rows.size
-  claim every y in 0..frame.rows.size, x in 0..frame.width, channel: Channel {
-    result.rows[y][x].intensity(channel) == adjust(frame.rows[y][x].intensity(channel), gamma)
+  claim result.width == frame.width and result.height == frame.height
+  claim every y in 0..frame.height, x in 0..frame.width, channel: Channel {
+    result.at(x, y).intensity(channel) == adjust(frame.at(x, y).intensity(channel), gamma)
   }
 
   curve = List.filled_by(256, intensity => adjust(u8(intensity), gamma))

@@ -3,6 +3,7 @@ import crc
 import cursor
 import gzip
 import ./frame { Frame }
+import ./grid { Grid }
 import ./pixel { Channel, Pixel }
 
 const signature: [u8; 8] = [0x89, 'P', 'N', 'G', '\r', '\n', 0x1a, '\n']
@@ -73,10 +74,10 @@ pub fn decode(file: [u8]) -> Frame {
   colors = read_colors(header, chunks)
   var stored = decompress(chunks.pixel_data, header.height * header.row_size())
   unfilter(edit stored, header)
-  Frame(header.width, List.filled_by(header.height, y => {
+  Grid.filled_by(header.width, header.height, (x, y) => {
     row = stored[y * header.row_size() + 1..(y + 1) * header.row_size()]
-    List.filled_by(header.width, x => colors.pixel_at(row, x, header.depth))
-  }))
+    colors.pixel_at(row, x, header.depth)
+  })
 }
 
 // The contents of the chunks that decide the pixels.

@@ -1,11 +1,14 @@
 import random
 import ./frame as frames
+import ./grid_rows
 import ./png_writer as writer { chunk, header, pixel_data }
 
 // Returns the rows of the PNG with these chunks.
-fn loaded(chunks: [List<u8>]) -> List<List<Pixel>> { decode(writer.file(chunks)).rows }
+fn loaded(chunks: [List<u8>]) -> List<List<Pixel>> {
+  grid_rows.rows_of(decode(writer.file(chunks)))
+}
 
-fn rows_of(hex: Str) -> List<List<Pixel>> { frames.parse(hex).rows }
+fn rows_of(hex: Str) -> List<List<Pixel>> { grid_rows.rows_of(frames.parse(hex)) }
 
 test "gray of fewer bits is scaled so that its top value is 255" {
   expect loaded([header(2, 1, 1, 0), pixel_data([0, 0b01_000000])]) == rows_of("000000 ffffff")
@@ -34,7 +37,7 @@ test "a transparent color has to match in every channel" {
 test "a gamma, a profile, a comment and bytes after the end are ignored" {
   extra = chunk(each("gAMA", "iCCP", "sRGB", "sBIT", "bKGD", "tEXt", "prVt"), [0, 0, 0xb1, 0x8f])
   file = writer.file([header(1, 1, 8, 2), extra, pixel_data([0, 1, 128, 254]), extra])
-  expect decode(concat([file, each("", "\n")])).rows == rows_of("0180fe")
+  expect decode(concat([file, each("", "\n")])) == frames.parse("0180fe")
 }
 
 table Form   | code: u8 | depth: u8 | samples: Int {

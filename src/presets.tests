@@ -1,5 +1,6 @@
 import ./dither { dither }
 import ./frame as frames
+import ./grid_rows { rows_of }
 import ./pixel { unpack }
 
 test "each preset is valid, and the size that its description gives" {
@@ -24,7 +25,8 @@ test "each Bayer matrix is four interleaved copies of the one before" {
 fn pattern(preset: Preset, lit: Int) -> List<Text> {
   line = "0000{((85 * lit + 8) / 16).hex(2)} ".repeat(8)
   bytes = dither(frames.parse("{line}\n".repeat(8)), preset.matrix())
-  bytes.map(row => row.map(byte => if unpack(byte).blue == 1 { "#" } else { "." }).join(""))
+  rows_of(bytes)
+    .map(row => row.map(byte => if unpack(byte).blue == 1 { "#" } else { "." }).join(""))
 }
 
 test "a flat field looks like its preset's name" {

@@ -1,6 +1,7 @@
 // A dithered frame beside its input, and the error between them.
 import ./dither { dither }
-import ./frame { Area, Frame }
+import ./frame { Frame }
+import ./grid { Area, Grid }
 import ./matrix { Matrix }
 import ./pixel { Pixel, unpack }
 import ./rgb { Rgb }
@@ -13,28 +14,25 @@ pub fn Sample.color(self) -> Rgb { Rgb.of_levels(unpack(@byte)) }
 // A channel's error is positive if it came out too bright.
 pub fn Sample.error(self) -> Rgb { @color() - Rgb.of_pixel(@input) }
 
-pub type Preview { pub readonly area: Area, pub readonly rows: List<List<Sample>> }
+pub type Preview { pub readonly area: Area, pub readonly samples: Grid<Sample> }
 
 // Dithers the whole frame and then crops it, so that a crop never shifts the pattern.
 pub fn Preview.new(frame: Frame, matrix: Matrix, area: Area) -> Preview {
   require frame.contains(area)
   claim result.area == area
-  claim result.rows.size == area.height
-  claim every row in result.rows { row.size == area.width }
+  claim result.samples.width == area.width and result.samples.height == area.height
   claim every y in 0..area.height, x in 0..area.width {
-    result.rows[y][x].input == frame.rows[area.y + y][area.x + x]
-      and result.rows[y][x].byte == dither(frame, matrix)[area.y + y][area.x + x]
+    result.samples.at(x, y).input == frame.at(area.x + x, area.y + y)
+      and result.samples.at(x, y).byte == dither(frame, matrix).at(area.x + x, area.y + y)
   }
 
   bytes = dither(frame, matrix)
-  rows = List.filled_by(area.height, y => {
-    List.filled_by(area.width, x => Sample {
-      input: frame.rows[area.y + y][area.x + x],
-      byte: bytes[area.y + y][area.x + x],
-    })
+  samples = Grid.filled_by(area.width, area.height, (x, y) => Sample {
+    input: frame.at(area.x + x, area.y + y),
+    byte: bytes.at(area.x + x, area.y + y),
   })
 
-  Preview { area, rows }
+  Preview { area, samples }
 }
 
 // `mean` and `worst` ignore the error's sign. `bias` is the mean with its sign, which is how far
@@ -43,15 +41,13 @@ pub data Errors { mean: Rgb, worst: Rgb, bias: Rgb }
 
 pub fn Preview.errors(self) -> Errors {
   var total = Rgb {}, absolute_total = Rgb {}, worst = Rgb {}
-  for row in @rows {
-    for sample in row {
-      error = sample.error()
-      total += error
-      absolute_total += error.abs()
-      worst = worst.max(error.abs())
-    }
+  for sample in @samples.cells {
+    error = sample.error()
+    total += error
+    absolute_total += error.abs()
+    worst = worst.max(error.abs())
   }
 
-  count = F64(@rows.sum(row => row.size))
+  count = F64(@samples.cells.size)
   Errors { mean: absolute_total / count, worst, bias: total / count }
 }

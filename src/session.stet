@@ -3,8 +3,9 @@ import io
 import system
 import ./command as commands { Command, MatrixChoice }
 import ./dither { exact_level, is_within_a_step }
-import ./frame as frames { Area, Frame }
+import ./frame as frames { Frame }
 import ./gamma as gammas { Gamma }
+import ./grid { Area }
 import ./matrix { Matrix }
 import ./pixel { Channel, unpack }
 import ./png
@@ -105,12 +106,12 @@ fn read_frame(name: Str) -> Frame {
 
 fn cropped(take frame: Frame, crop: Area?) -> Artwork {
   area = crop else frame.whole_area()
-  if not frame.contains(area) { fail Refusal.outside_frame(frame.width, frame.height()) }
+  if not frame.contains(area) { fail Refusal.outside_frame(frame.width, frame.height) }
   Artwork { frame, area }
 }
 
 fn Artwork.describe(self) -> Text {
-  size = "{@frame.width}×{@frame.height()}"
+  size = "{@frame.width}×{@frame.height}"
   if @area == @frame.whole_area() { return size }
   "{@area.width}×{@area.height} at {@area.x},{@area.y} of {size}"
 }
@@ -131,12 +132,12 @@ fn Session.show_change(self, screen: Screen) {
 spec fn is_preview_of(preview: Preview, artwork: Artwork, gamma: Gamma, matrix: Matrix) -> Bool {
   area = artwork.area
   preview.area == area
-    and preview.rows.size == area.height
-    and (every row in preview.rows { row.size == area.width })
+    and preview.samples.width == area.width
+    and preview.samples.height == area.height
     and every y in 0..area.height, x in 0..area.width, channel: Channel {
-      loaded = artwork.frame.rows[area.y + y][area.x + x].intensity(channel)
-      input = preview.rows[y][x].input.intensity(channel)
-      level = unpack(preview.rows[y][x].byte).level(channel)
+      loaded = artwork.frame.at(area.x + x, area.y + y).intensity(channel)
+      input = preview.samples.at(x, y).input.intensity(channel)
+      level = unpack(preview.samples.at(x, y).byte).level(channel)
       entry = matrix.entries[(area.y + y) % matrix.side * matrix.side + (area.x + x) % matrix.side]
       input == gammas.adjust(loaded, gamma)
         and level == exact_level(input, channel, entry, matrix.entries.size)

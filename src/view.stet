@@ -135,7 +135,7 @@ fn side_by_side(panels: [Panel], picture_width: Int, piece: fn(Panel) -> (Text, 
 
 // Draws part of row `y`, and with half blocks, of the row below it too.
 fn Panel.line(self, y: Int, from: Int, to: Int, drawing: Drawing, palette: ColorSupport) -> Text {
-  samples = @preview.rows[y][from..to]
+  samples = @preview.samples.row(y)[from..to]
   if drawing is :number(_) {
     return samples.map(sample => @layer.number(sample)).join(" ")
   }
@@ -143,7 +143,7 @@ fn Panel.line(self, y: Int, from: Int, to: Int, drawing: Drawing, palette: Color
   runs = List.filled_by(samples.size, x => {
     color = @color_at(from + x, y)
     if drawing is :block { return tui.Run { text: "██", style: tui.Style { color } } }
-    background = if y + 1 < @preview.rows.size { @color_at(from + x, y + 1) } else { :usual }
+    background = if y + 1 < @preview.area.height { @color_at(from + x, y + 1) } else { :usual }
     tui.Run { text: "▀", style: tui.Style { color, background } }
   })
 
@@ -151,7 +151,7 @@ fn Panel.line(self, y: Int, from: Int, to: Int, drawing: Drawing, palette: Color
 }
 
 fn Panel.color_at(self, x: Int, y: Int) -> tui.Color {
-  color = @layer.color(@preview.rows[y][x])
+  color = @layer.color(@preview.samples.at(x, y))
   :rgb(nearest_byte(color.red), nearest_byte(color.green), nearest_byte(color.blue))
 }
 
