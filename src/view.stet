@@ -106,31 +106,45 @@ pub fn print_pictures(panels: [Panel], screen: Screen) {
   }
 }
 
+// A longer row is printed a part at a time. A PNG of 2 KB can have one whose text takes gigabytes.
+const max_held_pixels = 65_536
+
 fn print_strip(panels: [Panel], from: Int, to: Int, drawing: Drawing, palette: ColorSupport) {
   width = drawing.width(to - from)
   if panels.size > 1 or panels[0].layer is :error(_) {
-    Console.print(side_by_side(panels, width, panel => (panel.title, panel.title.char_count())))
+    print_side_by_side(panels, width, (panel, edit line) => {
+      line += panel.title
+      panel.title.char_count()
+    })
   }
 
   rows_per_line = if drawing is :half_block { 2 } else { 1 }
   for y in 0..panels[0].preview.area.height by rows_per_line {
-    line =
-      side_by_side(panels, width, panel => { (panel.line(y, from, to, drawing, palette), width) })
-    Console.print(line)
+    print_side_by_side(panels, width, (panel, edit line) => {
+      for start in from..to by max_held_pixels {
+        if start > from {
+          Stdout.write(replace(edit line, ""))
+          if drawing is :number(_) { line += " " }
+        }
+
+        line += panel.line(y, start, min(start + max_held_pixels, to), drawing, palette)
+      }
+
+      width
+    })
   }
 }
 
-// Joins a piece of text for each panel. `piece` also gives its width, since color codes take none.
-fn side_by_side(panels: [Panel], picture_width: Int, piece: fn(Panel) -> (Text, Int)) -> Text {
+// Prints a line with a piece for each panel. `add` gives its width, since color codes take none.
+fn print_side_by_side(panels: [Panel], picture_width: Int, add: fn(Panel, edit Text) -> Int) {
   var line = "", padding = 0
   for at, panel in panels {
     if at > 0 { line += " ".repeat(padding) + gap }
-    (text, width) = piece(panel)
-    line += text
+    width = add(panel, edit line)
     padding = max(picture_width, panel.title.char_count()) - width
   }
 
-  line
+  Console.print(line)
 }
 
 // Draws part of row `y`, and with half blocks, of the row below it too.

@@ -1,3 +1,4 @@
+import system { FakeStdout }
 import ./frame as frames
 import ./presets { Preset }
 
@@ -59,4 +60,13 @@ test "error tables stay side by side down to the last column that holds them" {
   (columns, line_count) = each((55, 4), (54, 8))
   print_errors(panels, Screen { palette: :plain, columns })
   expect Console.print.calls.size == line_count
+}
+
+test "a row that's printed a part at a time is still one line"
+    with Stdout, Console = FakeStdout.new() {
+  count = max_held_pixels + each(0, 1)
+  panels = [panel("a", "ff0000 ".repeat(count - 1) + "00ff00"), panel("b", "0000ff ".repeat(count))]
+  print_pictures(panels, Screen { palette: :plain, columns: none })
+  expect Stdout.out.utf8_lossy()
+    == "{"a".pad_end(3 * count + 2)}b\n{"e0 ".repeat(count - 1)}1c  {" 03".repeat(count)}\n"
 }
