@@ -11,7 +11,7 @@ pub fn History.new() -> History { History { has_failed: false } }
 
 // Returns the saved entries, oldest first.
 pub fn History.load(edit self) -> List<Text> {
-  contents = io.read(history_file()) catch e {
+  contents = io.read("{history_folder()}/history") catch e {
     if e is not io.Error(io.Error { reason: :missing, .. }) { @give_up("{e}") }
     return []
   }
@@ -22,7 +22,11 @@ pub fn History.load(edit self) -> List<Text> {
 // A line is appended once it's typed, so that sessions can share the file and a kill loses nothing.
 pub fn History.add(edit self, line: Str) {
   if @has_failed { return }
-  io.append_lines(history_file(), prompt.encode_history_entry(line), wait: 2s) catch e {
+  {
+    // With `inside`, a link can't lead the write out of the folder.
+    file = history_folder().inside("history") else panic("the history's name isn't valid")
+    io.append_lines(file, prompt.encode_history_entry(line), wait: 2s)
+  } catch e {
     @give_up("{e}")
   }
 }
@@ -32,12 +36,12 @@ fn History.give_up(edit self, reason: Str) {
   @has_failed = true
 }
 
-// Makes the file's folder if it's missing.
-fn history_file() -> Path {
+// Makes the folder if it's missing.
+fn history_folder() -> Path {
   folder = settings.path("XDG_STATE_HOME/dither")
     else settings.path("LOCALAPPDATA/dither")
     else settings.path("HOME/.local/state/dither")
     else fail settings.invalid("HOME", "it isn't set")
   io.make_private_folders(folder)
-  "{folder}/history"
+  folder
 }

@@ -1,8 +1,9 @@
 // These tests type at the real main, on a simulated terminal.
+import file_details
 import extra/tui
 import server/scenarios {
-  HostProcess, becomes_true, power_loss, read_file, run_command, set_disk_fault, start_command,
-  write_file,
+  HostProcess, becomes_true, main_host, power_loss, read_file, run_command, set_disk_fault,
+  start_command, write_file,
 }
 import ./main
 
@@ -129,6 +130,21 @@ test "a session goes on, with one warning, if its history can't be saved" with s
     press(app, "gamma 2\rgamma 3\r", "gamma 3, bayer4")
     expect screen(app).count("history won't be saved") == 1
     leave(app)
+  })
+}
+
+test "the history is read through a link out of its folder, but isn't saved there" with scenarios {
+  with_machine(() => {
+    write_file("elsewhere", "gamma 2\n")
+    write_file("state/dither/other", "")
+    main_host().run_function(() => {
+      file_details.make_symlink("../../elsewhere", "state/dither/history") catch e { panic("{e}") }
+    })
+
+    app = start("XDG_STATE_HOME=state")
+    press(app, "{up}.5\r", "gamma 2.5, bayer4")
+    expect screen(app).count("history won't be saved") == 1
+    expect read_file("elsewhere") == "gamma 2\n"
   })
 }
 
