@@ -28,8 +28,8 @@
 - A hex frame has no stated size or limit. So one that's cut off after a whole row loads as a shorter picture, and `load` reads a file of any size into memory.
 - A PNG is gray, RGB or indexed, at up to 8 bits a sample, and its stored values are laid over black. It's refused if it's 16-bit, interlaced or damaged, or has more than 16,777,216 pixels. An animated one loads as its still picture.
 - Loading a frame clears the crop, and keeps the matrix and the gamma. The rest of the line is the file's name, with no quotes and no `~`.
-- `save` writes the crop as `show` would draw it, as `.bin`, `.png` or `.hex`, and changes nothing in the session. Its name is read as for `load`. The limit on a PNG's pixels counts just the crop.
-- `save` refuses the frame's own file by any spelling or link. That's the file that was read, even if it's been moved, and whatever is now under the name that was loaded or at the place where that name led. Once another frame is loaded, or the file is deleted, the name is free.
+- `save` writes the crop as `show` would draw it, as `.bin`, `.png` or `.hex`, and changes nothing in the session. Its name is read as for `load`, and is printed as typed, but with any control characters escaped. The limit on a PNG's pixels counts just the crop.
+- `save` refuses the frame's own file by any spelling or link. That's the file that was read, even if it's been moved, and whatever is now under the name that was loaded or at the place where that name led. A name with no file under it is free, and so is the last frame's once another is loaded. The file stays open until then.
 - `save` writes a new file and renames it over the old one. So it's refused for a file in a folder that can't be written, and for a named pipe. It writes through a symbolic link, and another hard link keeps the old bytes.
 - `compare` and `error` print once, and don't change what's chosen. `vs` may be left out after a name.
 - A paste is one command, so several that are pasted at once don't run one by one. A tab or a pasted line break separates a command's words as a space does. So a matrix can be pasted over several lines, but only slashes mark its rows.

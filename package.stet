@@ -1,7 +1,7 @@
 stet 55 sha384:26ddffcae810c9e652173bd82c143449b901fbec22662ef3d37be99e9c436ea6b13803723d2f2c6d0cbd96cded67af8a
 
-// It reads whichever frame the user names, and writes only its history.
+// It loads and saves whichever files the user names, and keeps a history.
 limits src/main.stet
   may read anything
-  may edit $XDG_STATE_HOME/dither, $LOCALAPPDATA/dither, $HOME/.local/state/dither
-  only src/session may use system.any_path
+  may edit anything
+  only src/session, src/source may use system.any_path

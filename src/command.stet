@@ -1,5 +1,6 @@
 // The commands that a user types.
 import unicode
+import ./formats { Format }
 import ./gamma { Gamma }
 import ./grid { Area, Length, Offset }
 import ./matrix as matrices { Matrix }
@@ -8,6 +9,7 @@ import ./presets { Preset }
 
 pub table Verb | operands: Str            | summary: Str {
   load         | "FILE"                   | "load a PNG, or a row of RRGGBB on each line"
+  save         | "FILE"                   | "write what show draws, as .bin"
   show         | ""                       | "print the frame again"
   matrix       | "[MATRIX]"               | "choose the threshold matrix, or open a menu"
   crop         | "X Y WIDTH HEIGHT | off" | "look at one part, counting from 0 0 at top left"
@@ -38,6 +40,7 @@ pub fn MatrixChoice.matrix(self) -> Matrix {
 
 pub type Command =
   | load(Text)
+  | save(name: Text, format: Format)
   | show
   | matrix(MatrixChoice)
   | matrix_menu
@@ -48,13 +51,18 @@ pub type Command =
   | help
   | quit
 
-pub type InvalidCommand = unknown_verb(Text) | unknown_matrix(Text) | bad_operands(Verb)
+pub type InvalidCommand =
+  | unknown_verb(Text)
+  | unknown_matrix(Text)
+  | unknown_ending(Text)
+  | bad_operands(Verb)
 
 pub InvalidCommand is Shown {
   fn text(self) -> Text {
     match self {
       :unknown_verb(word) => "there's no command \"{word}\"; type help for a list"
       :unknown_matrix(name) => "there's no matrix \"{name}\"; type help for a list"
+      :unknown_ending(name) => "\"{name}\" has to end in .bin"
       :bad_operands(verb) => "usage: {verb.usage()} ({verb.summary})"
     }
   }
@@ -78,9 +86,11 @@ pub fn parse(line: Str) -> Command? {
   match verb {
     :error if operands.is_empty() => :error(copy Channel.all[..])
     :matrix if operands.is_empty() => :matrix_menu
-    :load | :compare if operands.is_empty() => fail InvalidCommand.bad_operands(verb)
+    :load | :save | :compare if operands.is_empty() => fail InvalidCommand.bad_operands(verb)
     :show | :help | :quit if not operands.is_empty() => fail InvalidCommand.bad_operands(verb)
     :load => :load(operands)
+    :save =>
+      :save(operands, Format.of_file(operands) else fail InvalidCommand.unknown_ending(operands))
     :show => :show
     :matrix => :matrix(parse_matrix(operands))
     :crop if operands == "off" => :crop(none)

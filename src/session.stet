@@ -3,6 +3,7 @@ import io
 import system
 import ./command as commands { Command, MatrixChoice }
 import ./dither { exact_level, is_within_a_step }
+import ./formats { Format }
 import ./frame as frames { Frame }
 import ./gamma as gammas { Gamma }
 import ./grid { Area }
@@ -10,10 +11,11 @@ import ./matrix { Matrix }
 import ./pixel { Channel, unpack }
 import ./png
 import ./preview { Preview }
+import ./source as sources { Source }
 import ./view { Panel, Screen }
 
-// A frame, and the part of it that's being looked at.
-type Artwork { frame: Frame, area: Area }
+// A frame, where it came from, and the part of it that's being looked at.
+type Artwork { frame: Frame, source: Source, area: Area }
   claim @frame.contains(@area)
 
 pub type Session {
@@ -24,13 +26,20 @@ pub type Session {
 
 pub fn Session.new() -> Session { Session {} }
 
-pub type Refusal = no_frame | cannot_load(Text) | outside_frame(width: Size, height: Size)
+pub type Refusal =
+  | no_frame
+  | cannot_load(Text)
+  | cannot_save(Text)
+  | is_source(Text)
+  | outside_frame(width: Size, height: Size)
 
 pub Refusal is Shown {
   fn text(self) -> Text {
     match self {
       :no_frame => "no frame is loaded; type load FILE"
-      :cannot_load(message) => message
+      :cannot_load(message) | :cannot_save(message) => message
+      :is_source(name) =>
+        "\"{name}\" is the file that this frame was loaded from; choose another name"
       :outside_frame(width, height) => "that crop doesn't fit in the {width}×{height} frame"
     }
   }
@@ -39,11 +48,11 @@ pub Refusal is Shown {
 pub fn Session.run(edit self, command: Command, screen: Screen) {
   claim if fails { identical(self, old self) }
   claim if succeeds { is_carried_out(command, old self, self) }
-  claim if command is not :load(_) { succeeds == is_possible(command, old self) }
+  claim if command is not :load(_) | :save(_, _) { succeeds == is_possible(command, old self) }
 
   match command {
     :load(name) => {
-      @artwork = cropped(read_frame(name), none)
+      @artwork = read_artwork(name)
       @show_change(screen)
     }
     :matrix(choice) => {
@@ -51,13 +60,15 @@ pub fn Session.run(edit self, command: Command, screen: Screen) {
       @show_change(screen)
     }
     :crop(area) => {
-      @artwork = cropped(@loaded().frame, area)
+      edit artwork = @artwork else fail Refusal.no_frame
+      artwork.crop(area)
       @show_change(screen)
     }
     :gamma(gamma) => {
       @gamma = gamma
       @show_change(screen)
     }
+    :save(name, format) => @save(@loaded(), name, format)
     :show => @show(@loaded(), [@matrix], screen)
     :compare(left, right) => @show(@loaded(), [left else @matrix, right], screen)
     :error(channels) => @show_error_maps(@loaded(), channels, screen)
@@ -75,39 +86,48 @@ spec fn is_carried_out(command: Command, before: Session, after: Session) -> Boo
     :crop(area) => before.artwork is some(loaded)
       and after.artwork is some(artwork)
       and artwork.frame == loaded.frame
+      and identical(artwork.source, loaded.source)
       and artwork.area == (area else loaded.frame.whole_area())
       and identical(after, Session { ..before, artwork })
     :matrix(matrix) => identical(after, Session { ..before, matrix })
     :gamma(gamma) => identical(after, Session { ..before, gamma })
-    :show | :compare(_, _) | :error(_) | :help | :matrix_menu | :quit => identical(after, before)
+    :save(_, _) | :show | :compare(_, _) | :error(_) | :help | :matrix_menu | :quit =>
+      identical(after, before)
   }
 }
 
-// Whether a load succeeds depends on its file too.
+// Whether a load or a save succeeds depends on its file too.
 spec fn is_possible(command: Command, session: Session) -> Bool {
   match command {
     :crop(some(area)) => session.artwork is some(artwork) and artwork.frame.contains(area)
-    :crop(none) | :show | :compare(_, _) | :error(_) => session.artwork is not none
+    :crop(none) | :save(_, _) | :show | :compare(_, _) | :error(_) => session.artwork is not none
     :load(_) | :matrix(_) | :gamma(_) | :help | :matrix_menu | :quit => true
   }
 }
 
-// The name comes from the person at the keyboard, who may load any file that they can read.
-fn read_frame(name: Str) -> Frame {
-  path = system.any_path(name)
+// The name comes from the person at the keyboard, who may load or save wherever they can.
+fn typed_path(name: Str) -> Path { system.any_path(name) }
+
+fn read_artwork(name: Str) -> Artwork {
+  path = typed_path(name)
   {
-    contents = io.read(path)
-    if png.has_signature(contents) { return png.decode(contents) }
-    frames.parse(contents.utf8() else fail io.error(path, :not_utf8))
+    (source, contents) = sources.read(path)
+    frame = if png.has_signature(contents) {
+      png.decode(contents)
+    } else {
+      frames.parse(contents.utf8() else fail io.error(path, :not_utf8))
+    }
+
+    Artwork { area: frame.whole_area(), frame, source }
   } catch e {
     fail Refusal.cannot_load(if e is io.Error(_) { "{e}" } else { "\"{name}\": {e}" })
   }
 }
 
-fn cropped(take frame: Frame, crop: Area?) -> Artwork {
-  area = crop else frame.whole_area()
-  if not frame.contains(area) { fail Refusal.outside_frame(frame.width, frame.height) }
-  Artwork { frame, area }
+fn Artwork.crop(edit self, crop: Area?) {
+  area = crop else @frame.whole_area()
+  if not @frame.contains(area) { fail Refusal.outside_frame(@frame.width, @frame.height) }
+  @area = area
 }
 
 fn Artwork.describe(self) -> Text {
@@ -183,4 +203,19 @@ fn Session.show_error_maps(self, artwork: Artwork, channels: [Channel], screen: 
     screen,
   )
   view.print_errors([Panel { title: @matrix.name(), preview }], screen)
+}
+
+fn Session.save(self, artwork: Artwork, name: Str, format: Format) {
+  path = typed_path(name)
+  {
+    contents = format.encode(@preview(artwork, @matrix))
+
+    // This comes after the slow work, so that the answer is as fresh as it can be.
+    if artwork.source.is_at(path) { fail Refusal.is_source(name) }
+    io.save(path, contents)
+  } catch io.Error(e) {
+    fail Refusal.cannot_save("{e}")
+  }
+
+  Console.print("saved {artwork.area.width}×{artwork.area.height} to {system.unquoted_line(name)}")
 }
