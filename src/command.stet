@@ -5,11 +5,12 @@ import ./gamma { Gamma }
 import ./grid { Area, Length, Offset }
 import ./matrix as matrices { Matrix }
 import ./pixel { Channel }
+import ./png
 import ./presets { Preset }
 
 pub table Verb | operands: Str            | summary: Str {
   load         | "FILE"                   | "load a PNG, or a row of RRGGBB on each line"
-  save         | "FILE"                   | "write what show draws, as .bin"
+  save         | "FILE"                   | "write the picture, as .bin, .png or .hex"
   show         | ""                       | "print the frame again"
   matrix       | "[MATRIX]"               | "choose the threshold matrix, or open a menu"
   crop         | "X Y WIDTH HEIGHT | off" | "look at one part, counting from 0 0 at top left"
@@ -62,7 +63,7 @@ pub InvalidCommand is Shown {
     match self {
       :unknown_verb(word) => "there's no command \"{word}\"; type help for a list"
       :unknown_matrix(name) => "there's no matrix \"{name}\"; type help for a list"
-      :unknown_ending(name) => "\"{name}\" has to end in .bin"
+      :unknown_ending(name) => "\"{name}\" has to end in .bin, .png or .hex"
       :bad_operands(verb) => "usage: {verb.usage()} ({verb.summary})"
     }
   }
@@ -157,8 +158,15 @@ fn parse_gamma(text: Str) -> Gamma? { Gamma.of(try text.to_float()) }
 
 pub fn help() -> Text {
   verbs = Verb.all.map(verb => help_row(verb.usage(), verb.summary))
-  "{unicode.format_table(verbs, [])}\n{matrix_help()}"
+  "{unicode.format_table(verbs, [])}\n{file_help}\n\n{matrix_help()}"
 }
+
+const file_help = """
+  A PNG may be gray, RGB or indexed, with up to {png.max_pixels.with_commas()} pixels, but not 16-bit
+  or interlaced. Transparency is laid over black. save writes just the crop, and a
+  .bin has an RRRGGGBB byte for each pixel. It replaces a file without asking, but
+  never the one that the frame was loaded from, and it makes no folders.
+  """
 
 pub fn matrix_help() -> Text {
   presets = Preset.all.map(preset => help_row(preset.name, preset.description))

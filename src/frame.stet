@@ -56,3 +56,18 @@ fn parse_pixel(word: Str) -> Pixel? {
   rgb = try word.parse_digits(16)
   Pixel { red: u8(rgb >> 16), green: u8((rgb >> 8) & 0xff), blue: u8(rgb & 0xff) }
 }
+
+// Writes in lower case, with one space between pixels and LF after every row.
+pub fn format(frame: Frame) -> Text {
+  var text = ""
+  for y in 0..frame.height {
+    for x, pixel in frame.row(y) {
+      if x > 0 { text.push(' ') }
+      text.add(((Int(pixel.red) << 16) | (Int(pixel.green) << 8) | Int(pixel.blue)).hex(6))
+    }
+
+    text.push('\n')
+  }
+
+  text
+}

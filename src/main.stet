@@ -7,7 +7,7 @@ import ./session { Session }
 
 // Previews frames on a 3-3-2 framebuffer with ordered dithering. Type help for the commands.
 data Options {
-  file: cli.File?,             // a frame to load first
+  file: cli.File?,             // a PNG or a hex frame to load first
   color: ColorChoice = :auto,  // whether to draw colored blocks, or else print numbers
 }
 

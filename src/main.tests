@@ -137,7 +137,8 @@ test "nothing runs after quit" with scenarios {
 
 test "help lists the commands and the matrices" with scenarios {
   with_tool(() => {
-    expect output("help").contains(each("load FILE", "bayer8", "custom"))
+    expect output("help")
+      .contains(each("load FILE", "save FILE", "16,777,216 pixels", "bayer8", "custom"))
   })
 }
 

@@ -3,11 +3,11 @@ import crc
 import cursor
 import gzip
 import ./frame { Frame }
-import ./grid { Grid }
+import ./grid { Grid, Length }
 import ./pixel { Channel, Pixel }
 
 const signature: [u8; 8] = [0x89, 'P', 'N', 'G', '\r', '\n', 0x1a, '\n']
-const max_pixels = 16_777_216
+pub const max_pixels = 16_777_216
 
 pub fn has_signature(file: [u8]) -> Bool { file.starts_with(signature) }
 
@@ -57,6 +57,11 @@ type Depth = Int where 1 <= it <= 8
 
 // `depth` is how many bits a sample has.
 data Header { width: Side, height: Side, depth: Depth, color_type: ColorType }
+
+fn Header.new(width: Length, height: Length, depth: Depth, color_type: ColorType) -> Header {
+  if width > max_pixels / height { fail RefusedPng.too_large(width, height) }
+  Header { width, height, depth, color_type }
+}
 
 fn Header.pixel_bits(self) -> Int { @depth * @color_type.samples }
 
@@ -136,8 +141,7 @@ fn parse_header(bytes: [u8]) -> Header {
   if depth == 16 { fail RefusedPng.sixteen_bit }
   if not (depth == 8 or (depth is 1 | 2 | 4 and color_type.samples == 1)) { fail invalid }
   if interlacing == 1 { fail RefusedPng.interlaced }
-  if width > max_pixels / height { fail RefusedPng.too_large(width, height) }
-  Header { width, height, depth, color_type }
+  Header(width, height, depth, color_type)
 }
 
 // This stops at the size that the header calls for, so a tiny file can't unpack without end.
@@ -263,3 +267,30 @@ fn sample_at(row: [u8], index: Size, depth: Depth) -> u8 {
 fn top_sample(depth: Depth) -> u8 { u8(0xff) >> (8 - depth) }
 
 fn gray(intensity: u8) -> Pixel { Pixel { red: intensity, green: intensity, blue: intensity } }
+
+// Writes 8-bit RGB. The rows are unfiltered, since a dither's pattern repeats but isn't smooth.
+pub fn encode(frame: Frame) -> List<u8> {
+  header = Header(frame.width, frame.height, 8, :rgb)
+  var stored = List<u8>()
+  for y in 0..frame.height {
+    stored.push(u8(Int(Filter.unfiltered)))
+    for pixel in frame.row(y) { stored.extend([pixel.red, pixel.green, pixel.blue]) }
+  }
+
+  var file = copy signature[..]
+  put_chunk(edit file, "IHDR", header.encode())
+  put_chunk(edit file, "IDAT", gzip.compress(stored, :zlib))
+  put_chunk(edit file, "IEND", [])
+  file
+}
+
+fn Header.encode(self) -> List<u8> {
+  concat([u32(@width).be_bytes(), u32(@height).be_bytes(), [u8(@depth), @color_type.code, 0, 0, 0]])
+}
+
+fn put_chunk(edit file: List<u8>, kind: [u8], body: [u8]) {
+  file.put_be32(u32(body.size))
+  file.extend(kind)
+  file.extend(body)
+  file.put_be32(crc.crc32(crc.crc32(0, kind), body))
+}

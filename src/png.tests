@@ -239,3 +239,19 @@ test "a file that's cut anywhere, or has any bit flipped, is refused as damaged"
     }
   }
 }
+
+test "a saved PNG is plain RGB, as the tests' own writer makes it" {
+  expect encode(frames.parse("ff8000 010203\n000000 ffffff")) == writer.file([
+    header(2, 2, 8, 2),
+    pixel_data([0, 0xff, 0x80, 0, 1, 2, 3, 0, 0, 0, 0, 0xff, 0xff, 0xff]),
+  ])
+}
+
+test "what's saved as a PNG loads again" (width: Extent, height: Extent, seed: u64) {
+  var rng = random.new(seed)
+  frame = Grid.filled_by(width, height, (_, _) => {
+    Pixel { red: u8(rng.below(256)), green: u8(rng.below(256)), blue: u8(rng.below(256)) }
+  })
+
+  expect decode(encode(frame)) == frame
+}

@@ -213,8 +213,12 @@ fn Session.save(self, artwork: Artwork, name: Str, format: Format) {
     // This comes after the slow work, so that the answer is as fresh as it can be.
     if artwork.source.is_at(path) { fail Refusal.is_source(name) }
     io.save(path, contents)
-  } catch io.Error(e) {
-    fail Refusal.cannot_save("{e}")
+  } catch e {
+    fail match e {
+      Refusal(refusal) => refusal
+      io.Error(_) => Refusal.cannot_save("{e}")
+      png.RefusedPng(_) => Refusal.cannot_save("\"{name}\": {e}")
+    }
   }
 
   Console.print("saved {artwork.area.width}×{artwork.area.height} to {system.unquoted_line(name)}")
