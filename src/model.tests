@@ -2,7 +2,7 @@
 // with it.
 import random
 import extra/tui
-import server/scenarios { start_command }
+import server/scenarios { read_file_bytes, run_command, start_command }
 import ./main
 
 type Side = Int where 1 <= it <= 5
@@ -27,14 +27,19 @@ table Mistake  | line: Str {
   bad_matrix   | "matrix 0 1 1 3"
   bad_gamma    | "gamma -2"
   bad_second   | "compare lines vs 1"
+  bad_ending   | "save out.gif"
+  no_folder    | "save missing/out.bin"
   bad_channel  | "error alpha"
 }
 
 data Window { left: Coordinate, top: Coordinate, width: Extent, height: Extent }
 
+type Ending = bin | png | hex
+
 // There are two files to load, named 0 and 1.
 type Step =
   | load(is_second: Bool)
+  | save(Ending)
   | show
   | matrix(Choice)
   | crop(Window?)
@@ -89,6 +94,7 @@ fn Choice.title(self) -> Text {
 fn Step.typed(self) -> Text {
   match self {
     :load(is_second) => "load {Int(is_second)}"
+    :save(ending) => "save out.{ending.name}"
     :show => "show"
     :matrix(choice) => "matrix {choice.typed()}"
     :crop(some(window)) => "crop {window.left} {window.top} {window.width} {window.height}"
@@ -132,17 +138,25 @@ type Model {
   choice: Choice = :named(:bayer4),
   gamma: F64 = 1,
   printed: List<Line> = [],
+  saved: Map<Text, List<List<Dithered>>> = Map(),
 }
 
 // Returns false if the step is refused.
 fn Model.run(edit self, step: Step) -> Bool {
-  if @picture.is_empty() and step is :show | :crop(_) | :compare(_, _) | :error(_) { return false }
+  if @picture.is_empty() and step is :save(_) | :show | :crop(_) | :compare(_, _) | :error(_) {
+    return false
+  }
 
   match step {
     :mistake(_) => return false
     :load(is_second) => {
       @picture = @files[Int(is_second)]
       @window = whole(@picture)
+    }
+    :save(ending) => {
+      @saved["out.{ending.name}"] = @dither(@choice)
+      @printed.push(:text("saved {@window.width}×{@window.height} to out.{ending.name}"))
+      return true
     }
     :crop(none) => @window = whole(@picture)
     :crop(some(window)) => {
@@ -404,6 +418,29 @@ fn hex_file(picture: Picture) -> Text {
     .join("\n")
 }
 
+fn check_saved(name: Str, rows: [List<Dithered>]) {
+  contents = read_file_bytes(name) else panic("{name} is missing")
+  bytes = rows.map(row => row.map(pixel => number(pixel, none)))
+  if name == "out.bin" {
+    expect contents.map(byte => Int(byte).hex(2)) == bytes.flat_map(row => row)
+    return
+  }
+
+  if name == "out.hex" {
+    expect contents == "{hex_file(rows.map(row => row.map(stored_color)))}\n".bytes
+  }
+
+  reloaded = run_command("", input: "matrix nearest\nload {name}").stdout
+  expect reloaded.starts_with(
+    "gamma 1, nearest\n{rows[0].size}×{rows.size}, gamma 1, nearest\n{bytes.map(row => row.join(" ")).join("\n")}\n"
+  )
+}
+
+fn stored_color(pixel: Dithered) -> [u8; 3] {
+  :rgb(red, green, blue) = color(pixel, none) else panic("not a 24-bit color")
+  [red, green, blue]
+}
+
 // One table, with a title such as "custom 5×5 error".
 const widest_table = 38
 
@@ -439,6 +476,8 @@ fn check_session(pictures: [Picture], steps: [Step], output: Output = Output {})
 
       check_line(line, model.printed[at])
     }
+
+    for name, rows in model.saved { check_saved(name, rows) }
   })
 }
 
@@ -478,6 +517,17 @@ test "a gamma and a crop carry over to a comparison and to the error maps" (
     [:gamma(hundredths), :load(false), :crop(window), :compare(left, right), :error(band)],
     output,
   )
+}
+
+test "what's saved is what was shown, whatever the gamma, the matrix and the crop" (
+  seed: u64,
+  hundredths: Hundredths,
+  choice: Choice,
+  window: Window,
+) with scenarios {
+  setup: List<Step> = [:gamma(hundredths), :matrix(choice), :load(false), :crop(window)]
+  saves = Ending.all.map(ending => Step.save(ending))
+  check_session([noise(12, 12, seed)], setup + saves + [Step.show])
 }
 
 test "any commands, in any order, print as the model says" (
