@@ -69,3 +69,14 @@ pub fn dither(frame: Frame, matrix: Matrix) -> Grid<u8> {
     dither_pixel(frame.at(x, y), matrix.entry_at(x, y), matrix.entries.size)
   })
 }
+
+// What `dither` claims, for one pixel, so that a proof needn't search for that pixel's place.
+pub proof fn one_level(frame: Frame, matrix: Matrix, x: Int, y: Int, channel: Channel) {
+  require 0 <= x < frame.width, 0 <= y < frame.height
+  claim unpack(dither(frame, matrix).at(x, y)).level(channel) == exact_level(
+    frame.at(x, y).intensity(channel),
+    channel,
+    matrix.entries[y % matrix.side * matrix.side + x % matrix.side],
+    matrix.entries.size,
+  )
+}

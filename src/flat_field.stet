@@ -1,5 +1,5 @@
 // The proof that dithering keeps the average of a flat field. Nothing here runs.
-import ./dither { dither, exact_level }
+import ./dither { dither, exact_level, is_within_a_step, one_level }
 import ./frame { Frame }
 import ./grid { Grid }
 import ./matrix { Matrix }
@@ -25,6 +25,7 @@ pub proof fn keeps_its_average(
   spec tile =
     matrix.entries.map(entry => exact_level(intensity, channel, entry, matrix.entries.size))
   tile_total(matrix, channel, intensity)
+  flat_levels(frame, matrix, channel, intensity)
   tiled_total(rows_of(dither(frame, matrix)), channel, tile, matrix.side, across, down)
 }
 
@@ -38,6 +39,7 @@ pub proof fn stays_within_a_step(frame: Frame, matrix: Matrix, channel: Channel,
   ).abs() < 255 * count
 
   spec rows = rows_of(dither(frame, matrix))
+  flat_levels(frame, matrix, channel, intensity)
   spec low = intensity * channel.top - 254
   spec high = intensity * channel.top + 254
   prove every y in 0..rows.size {
@@ -49,6 +51,47 @@ pub proof fn stays_within_a_step(frame: Frame, matrix: Matrix, channel: Channel,
   scaled_sum_bounds(rows.map(row => row_level(row, channel)), frame.width * low, frame.width * high)
 }
 
+proof fn flat_levels(frame: Frame, matrix: Matrix, channel: Channel, intensity: u8) {
+  require every pixel in frame.cells { pixel.intensity(channel) == intensity }
+
+  spec rows = rows_of(dither(frame, matrix))
+  claim every y in 0..frame.height, x in 0..frame.width {
+    is_flat_level(unpack(rows[y][x]).level(channel), matrix, x, y, channel, intensity)
+  } by {
+    flat_level(frame, matrix, x, y, channel, intensity)
+  }
+}
+
+proof fn flat_level(frame: Frame, matrix: Matrix, x: Int, y: Int, channel: Channel, intensity: u8) {
+  require 0 <= x < frame.width, 0 <= y < frame.height
+  require every pixel in frame.cells { pixel.intensity(channel) == intensity }
+  claim is_flat_level(
+    unpack(dither(frame, matrix).at(x, y)).level(channel),
+    matrix,
+    x,
+    y,
+    channel,
+    intensity,
+  )
+
+  prove frame.at(x, y).intensity(channel) == intensity
+
+  one_level(frame, matrix, x, y, channel)
+}
+
+spec fn is_flat_level(
+  level: Int,
+  matrix: Matrix,
+  x: Int,
+  y: Int,
+  channel: Channel,
+  intensity: u8,
+) -> Bool {
+  entry = matrix.entries[y % matrix.side * matrix.side + x % matrix.side]
+  level == exact_level(intensity, channel, entry, matrix.entries.size)
+    and is_within_a_step(level, intensity, channel)
+}
+
 proof fn scaled_sum_bounds(terms: [Int], low: Int, high: Int) {
   require every term in terms { low <= 255 * term <= high }
   claim terms.size * low <= 255 * terms.sum() <= terms.size * high
@@ -57,6 +100,9 @@ proof fn scaled_sum_bounds(terms: [Int], low: Int, high: Int) {
 }
 
 spec fn rows_of(bytes: Grid<u8>) -> [List<u8>] {
+  claim result.size == bytes.height and every row in result { row.size == bytes.width }
+  claim every y in 0..bytes.height, x in 0..bytes.width { result[y][x] == bytes.at(x, y) }
+
   range_list(0, bytes.height).map(y => range_list(0, bytes.width).map(x => bytes.at(x, y)))
 }
 

@@ -2,6 +2,7 @@
 import cli
 import io
 import system
+import ./history
 import ./repl { ColorChoice }
 import ./session { Session }
 
@@ -12,6 +13,14 @@ data Options {
 }
 
 Options is cli.Cli { file as "FILE", color as "--color" }
+
+// The limits in package.stet allow any file, so this is what keeps other code from writing one.
+claim never uses files except [
+  files.read,
+  session.Session.save,
+  history.History.load,
+  history.History.add,
+]
 
 fn run(options: Options) -> u8 {
   var session = Session()

@@ -56,7 +56,8 @@ type Side = Int where 1 <= it <= max_pixels
 type Depth = Int where 1 <= it <= 8
 
 // `depth` is how many bits a sample has.
-data Header { width: Side, height: Side, depth: Depth, color_type: ColorType }
+type Header { width: Side, height: Side, depth: Depth, color_type: ColorType }
+  claim @width * @height <= max_pixels
 
 fn Header.new(width: Length, height: Length, depth: Depth, color_type: ColorType) -> Header {
   if width > max_pixels / height { fail RefusedPng.too_large(width, height) }
@@ -66,10 +67,19 @@ fn Header.new(width: Length, height: Length, depth: Depth, color_type: ColorType
 fn Header.pixel_bits(self) -> Int { @depth * @color_type.samples }
 
 // A stored row is a byte that names its filter, and then its samples, padded to a whole byte.
-fn Header.row_size(self) -> Int { 1 + (@width * @pixel_bits()).ceil_div(8) }
+fn Header.row_size(self) -> Int {
+  claim result <= 5 * @width
+
+  1 + (@width * @pixel_bits()).ceil_div(8)
+}
 
 pub fn decode(file: [u8]) -> Frame {
   require has_signature(file)
+  claim never panics
+  claim if succeeds { result.width * result.height <= 16_777_216 }
+
+  // A pixel has at most 4 bytes, and a row has 1 more.
+  claim before gzip.decompress(_, max_output, _, _) { max_output <= 5 * 16_777_216 }
 
   chunks = read_chunks(file[signature.size..]) catch cursor.Error(_) {
     fail RefusedPng.damaged(:cut_short)
@@ -270,6 +280,8 @@ fn gray(intensity: u8) -> Pixel { Pixel { red: intensity, green: intensity, blue
 
 // Writes 8-bit RGB. The rows are unfiltered, since a dither's pattern repeats but isn't smooth.
 pub fn encode(frame: Frame) -> List<u8> {
+  claim succeeds == (frame.width * frame.height <= 16_777_216)
+
   header = Header(frame.width, frame.height, 8, :rgb)
   var stored = List<u8>()
   for y in 0..frame.height {

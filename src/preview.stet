@@ -1,9 +1,9 @@
 // A dithered frame beside its input, and the error between them.
-import ./dither { dither }
+import ./dither { dither, exact_level, is_within_a_step, one_level }
 import ./frame { Frame }
 import ./grid { Area, Grid }
 import ./matrix { Matrix }
-import ./pixel { Pixel, unpack }
+import ./pixel { Channel, Pixel, unpack }
 import ./rgb { Rgb }
 
 // A pixel that went in, and the framebuffer's byte that came out.
@@ -26,7 +26,26 @@ pub fn Preview.new(frame: Frame, matrix: Matrix, area: Area) -> Preview {
       and result.samples.at(x, y).byte == dither(frame, matrix).at(area.x + x, area.y + y)
   }
 
+  claim every y in 0..area.height, x in 0..area.width, channel: Channel {
+    input = result.samples.at(x, y).input.intensity(channel)
+    level = unpack(result.samples.at(x, y).byte).level(channel)
+    entry = matrix.entries[(area.y + y) % matrix.side * matrix.side + (area.x + x) % matrix.side]
+    level == exact_level(input, channel, entry, matrix.entries.size)
+      and is_within_a_step(level, input, channel)
+  }
+
   bytes = dither(frame, matrix)
+  prove every y in 0..area.height, x in 0..area.width, channel: Channel {
+    unpack(bytes.at(area.x + x, area.y + y)).level(channel) == exact_level(
+      frame.at(area.x + x, area.y + y).intensity(channel),
+      channel,
+      matrix.entries[(area.y + y) % matrix.side * matrix.side + (area.x + x) % matrix.side],
+      matrix.entries.size,
+    )
+  } by {
+    one_level(frame, matrix, area.x + x, area.y + y, channel)
+  }
+
   samples = Grid.filled_by(area.width, area.height, (x, y) => Sample {
     input: frame.at(area.x + x, area.y + y),
     byte: bytes.at(area.x + x, area.y + y),

@@ -206,6 +206,18 @@ fn Session.show_error_maps(self, artwork: Artwork, channels: [Channel], screen: 
 }
 
 fn Session.save(self, artwork: Artwork, name: Str, format: Format) {
+  claim before Format.encode(used, preview) {
+    used == format and is_preview_of(preview, artwork, @gamma, @matrix.matrix())
+  }
+
+  claim before io.save(target, bytes, _) {
+    last Format.encode(_, _) returned bytes
+      and last Source.is_at(artwork.source, target) returned false
+  }
+
+  claim if succeeds { io.save returned _ }
+  claim never uses files except [files.read, io.save]
+
   path = typed_path(name)
   {
     contents = format.encode(@preview(artwork, @matrix))
