@@ -74,8 +74,6 @@ proof fn flat_level(frame: Frame, matrix: Matrix, x: Int, y: Int, channel: Chann
     intensity,
   )
 
-  prove frame.at(x, y).intensity(channel) == intensity
-
   one_level(frame, matrix, x, y, channel)
 }
 

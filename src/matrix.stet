@@ -161,7 +161,6 @@ pub proof fn a_name_is_no_matrix(text: Str) {
   if text.size > 0 and text[0].is_letter() {
     spec row = text.bytes.parts('/')[0]
     spec spaced = row.replace(",", " ")
-    prove spaced.size > 0 and spaced[0] == text[0]
     spec words = spaced.word_list()
 
     // The letter is still at the front of the first word, so that word isn't a number.
