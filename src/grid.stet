@@ -23,7 +23,26 @@ pub inline fn Grid.filled_by<T, E>(
   height: Length,
   cell: fn(Int, Int) -> T fails E,
 ) -> Grid<T> fails E {
-  Grid(width, height, List.filled_by(width * height, at => cell(at % width, at / width)))
+  var cells = List<T>()
+  cells.reserve(width * height)
+  for y in 0..height {
+    invariant cells.size == y * width
+    invariant if E is nothing {
+      every at in 0..cells.size { identical(cells[at], cell(at % width, at / width)) }
+    }
+
+    for x in 0..width {
+      invariant cells.size == y * width + x
+      invariant if E is nothing {
+        every at in 0..cells.size { identical(cells[at], cell(at % width, at / width)) }
+      }
+
+      prove cells.size % width == x and cells.size / width == y
+      cells.push(cell(x, y))
+    }
+  }
+
+  Grid(width, height, cells)
 }
 
 pub fn Grid.at(self, x: Size, y: Size) -> read T {
