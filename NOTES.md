@@ -2,6 +2,7 @@
 
 ## Open questions about the spec
 - **Should a PNG that breaks the standard in a harmless way load?** What no pixel needs is ignored: bytes after the last chunk, and a palette or entries that go unused. But some slips that a paint program may overlook count as damage: a bad checksum on a comment, a palette or transparency after the pixels, and a `tRNS` chunk beside an alpha channel.
+- **Should `save` write in place where it can't rename?** "It may write wherever the user can", but a writable file in a read-only folder can't be replaced all or nothing. Rule 9 wins, so that save is refused.
 
 ## Rules that must always hold
 1. My custom matrix is accepted exactly when it's n×n and has each of 0 to n²−1 once, so its thresholds average to half a step.
