@@ -1,8 +1,7 @@
 # Notes
 
 ## Open questions about the spec
-- **Should a PNG that breaks the standard in a harmless way load?** What no pixel needs is ignored: bytes after the last chunk, and a palette or entries that go unused. But some slips that a paint program may overlook count as damage: a bad checksum on a comment, a palette or transparency after the pixels, and a `tRNS` chunk beside an alpha channel.
-- **Should `save` write in place where it can't rename?** "It may write wherever the user can", but a writable file in a read-only folder can't be replaced all or nothing. Rule 9 wins, so that save is refused.
+- **What should `save out.png` do while the frame is `out.prev.png`?** That's the natural way to bring an old version back, but the copy would replace the frame's own file. Rules 8 and 10 can't both hold then, so the save is refused as one whose copy can't be made. Saving under another name works.
 
 ## Rules that must always hold
 1. My custom matrix is accepted exactly when it's n×n and has each of 0 to n²−1 once, so its thresholds average to half a step.
@@ -14,6 +13,7 @@
 7. What I save is what I was shown: a `.bin` has exactly those bytes, and a `.png` or `.hex`, loaded again with `nearest` and a gamma of 1, gives exactly those bytes.
 8. Saving never changes the file that my frame was loaded from.
 9. A save that's refused or interrupted leaves any old file whole, and never half of a new one under that name.
+10. When a save has replaced a file with different bytes, the old bytes are all there under the `.prev` name.
 
 ## Other rules
 - A session starts with `bayer4` and a gamma of 1. Only the history is kept between sessions.
@@ -28,10 +28,16 @@
 - A hex frame is UTF-8, and its lines end in LF, CR LF or CR. A line with no pixels is skipped.
 - A hex frame has no stated size or limit. So one that's cut off after a whole row loads as a shorter picture, and `load` reads a file of any size into memory.
 - A PNG is gray, RGB or indexed, at up to 8 bits a sample, and its stored values are laid over black. It's refused if it's 16-bit, interlaced or damaged, or has more than 16,777,216 pixels. An animated one loads as its still picture.
+- Small slips in a PNG count as damage, though a paint program may overlook them: a bad checksum on a comment, a palette or transparency after the pixels, and a `tRNS` chunk beside an alpha channel. What no pixel needs is ignored: bytes after the last chunk, and a palette or entries that go unused.
 - Loading a frame clears the crop, and keeps the matrix and the gamma. The rest of the line is the file's name, with no quotes and no `~`.
 - `save` writes the crop as `show` would draw it, as `.bin`, `.png` or `.hex`, and changes nothing in the session. Its name is read as for `load`, and is printed as typed, but with any control characters escaped. The limit on a PNG's pixels counts just the crop.
 - `save` refuses the frame's own file by any spelling or link. That's the file that was read, even if it's been moved, and whatever is now under the name that was loaded or at the place where that name led. A name with no file under it is free, and so is the last frame's once another is loaded. The file stays open until then.
-- `save` writes a new file and renames it over the old one. So it's refused for a file in a folder that can't be written, and for a named pipe. It writes through a symbolic link, and another hard link keeps the old bytes.
+- `save` writes a new file and renames it over the old one, and is refused where it can't rename. So it's refused even for a writable file in a folder that can't be written, and for a named pipe. It writes through a symbolic link, and another hard link keeps the old bytes.
+- `save` keeps an ordinary file that it replaces with different bytes, under the name as typed with `.prev` before its ending. That replaces any earlier copy, which otherwise stays.
+- If the copy can't be made, the save is refused with a reason that names it. That's so if the old file can't be read, or if the copy's name has a folder, a pipe, a read-only file or the frame's own file. It's also so if the name that's saved is a symbolic link to the file under the copy's name.
+- A symbolic link under the copy's name is removed to make way, and the file that it led to is left alone.
+- The copy is made once the new file is ready, and before the rename. So an earlier copy outlives a refused save, unless that's stopped at the last step. The old bytes are then under both names.
+- Saves in one folder take turns, where the folder can be locked, so a save also waits for any other program that has locked it. A save is refused if it sees that another program has changed its file in the meantime.
 - `compare` and `error` print once, and don't change what's chosen. `vs` may be left out after a name.
 - A paste is one command, so several that are pasted at once don't run one by one. A tab or a pasted line break separates a command's words as a space does. So a matrix can be pasted over several lines, but only slashes mark its rows.
 - In a custom matrix, commas may separate the entries, and the slashes may be left out. An entry may have a sign or leading zeros.
