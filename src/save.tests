@@ -5,6 +5,7 @@ import server/scenarios {
   CommandResult, HostProcess, becomes_true, check_all_or_nothing, check_concurrent, main_host,
   read_file, read_file_bytes, run_command, set_disk_fault, start_command, write_file,
 }
+import tasks
 import ./main
 
 const flag = "ff0000 00ff00 0000ff\n000000 808080 ffffff\n"
@@ -109,6 +110,43 @@ test "two sessions that save under one name leave one's file" with scenarios {
       first_input: "save old.bin",
       second_input: "crop 0 0 1 1\nsave old.bin",
     )
+  })
+}
+
+test "a save waits while the folder that its file is in is locked" with scenarios {
+  with_machine(() => {
+    on_disk(() => {
+      io.make_folders("sub")
+      file_details.make_symlink("../old.bin", "sub/soft.bin")
+    })
+
+    name = each("old.bin", "sub/soft.bin")
+    _ = tasks.all(
+      () => on_disk(() => {
+        _lock = io.lock("./")
+        _ = tasks.sleep(2s)
+        expect io.read("old.bin") == "old".bytes
+      }),
+      () => {
+        _ = tasks.sleep(1s)
+        output("load a.hex\nsave {name}")
+      },
+    )
+    expect read_file_bytes("old.bin") == flag_bytes
+  })
+}
+
+test "a folder that can't be locked still takes a save" with scenarios {
+  with_machine(() => {
+    on_disk(() => io.make_folders("drop"))
+    if each(true, false) {
+      on_disk(() => file_details.chmod("drop", 0o300))
+    } else {
+      main_host().edit_disk((edit disk) => disk.has_flock = false)
+    }
+
+    _ = output("load a.hex\nsave drop/out.bin")
+    expect read_file_bytes("drop/out.bin") == flag_bytes
   })
 }
 

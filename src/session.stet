@@ -11,6 +11,7 @@ import ./matrix { Matrix }
 import ./pixel { Channel, unpack }
 import ./png
 import ./preview { Preview }
+import ./saving
 import ./source as sources { Source }
 import ./view { Panel, Screen }
 
@@ -216,18 +217,14 @@ fn Session.save(self, artwork: Artwork, name: Str, format: Format) {
   }
 
   claim if succeeds { io.save returned _ }
-  claim never uses files except [files.read, io.save]
+  claim never uses files except [files.read, io.save, saving.wait_for_turn]
 
   path = typed_path(name)
   {
-    contents = format.encode(@preview(artwork, @matrix))
-
-    // This comes after the slow work, so that the answer is as fresh as it can be.
-    if artwork.source.is_at(path) { fail Refusal.is_source(name) }
-    io.save(path, contents)
+    saving.save(path, format.encode(@preview(artwork, @matrix)), artwork.source)
   } catch e {
     fail match e {
-      Refusal(refusal) => refusal
+      saving.IsSource(_) => Refusal.is_source(name)
       io.Error(_) => Refusal.cannot_save("{e}")
       png.RefusedPng(_) => Refusal.cannot_save("\"{name}\": {e}")
     }
