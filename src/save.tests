@@ -3,7 +3,7 @@ import file_details
 import io
 import server/scenarios {
   CommandResult, HostProcess, becomes_true, check_all_or_nothing, check_concurrent, main_host,
-  read_file, read_file_bytes, run_command, set_disk_fault, start_command, write_file,
+  power_loss, read_file, read_file_bytes, run_command, set_disk_fault, start_command, write_file,
 }
 import tasks
 import ./main
@@ -33,7 +33,8 @@ test "a .bin has a byte for each pixel, and replaces what was there" with scenar
   name =
     each("out.bin", "old.bin", "my  part.v2.BIN", ".bin", "画 \"1\".Bin", "{"./".repeat(600)}a.bin")
   with_machine(() => {
-    expect output("load a.hex\nsave {name}") == "{output("load a.hex")}saved 3×2 to {name}\n"
+    kept = if name == "old.bin" { ", and kept the old one as old.prev.bin" } else { "" }
+    expect output("load a.hex\nsave {name}") == "{output("load a.hex")}saved 3×2 to {name}{kept}\n"
     expect read_file_bytes(name.trim_prefix("./".repeat(600))) == flag_bytes
   })
 }
@@ -99,16 +100,36 @@ test "a full disk leaves the old file" with scenarios {
 
 test "a kill, a power cut or a failing disk leaves the old file or all of the new" with scenarios {
   name = each("old.bin", "new.png", "new.hex")
-  with_machine(() => check_all_or_nothing("a.hex", input: "save {name}"))
+  with_machine(() => {
+    // The copy comes a step before the new file, so the next test takes the two together.
+    check_all_or_nothing("a.hex", input: "save {name}", ignored_files: ["old.prev.bin"])
+  })
 }
 
-test "two sessions that save under one name leave one's file" with scenarios {
+test "whatever fails, a file is replaced only once all of it has been kept" with scenarios {
+  earlier: Text? = each(none, some("earlier"))
+  with_machine(() => {
+    if earlier is some(text) { on_disk(() => io.save("old.prev.bin", text)) }
+    result = simulate(() => run_command("a.hex", input: "save old.bin"))
+    if each(false, true) { power_loss() }
+
+    if result.exit_code == 0 or read_file("old.bin") != "old" {
+      expect read_file_bytes("old.bin") == flag_bytes and read_file("old.prev.bin") == "old"
+    } else {
+      expect read_file("old.prev.bin") == earlier or read_file("old.prev.bin") == "old"
+    }
+  })
+}
+
+test "two sessions that save under one name leave one's file, and keep the other's" with scenarios {
+  (first, second) =
+    each(("old.bin", "old.bin"), ("new.bin", "new.bin"), ("old.prev.bin", "old.bin"))
   with_machine(() => {
     check_concurrent(
       "a.hex",
       "art.bin",
-      first_input: "save old.bin",
-      second_input: "crop 0 0 1 1\nsave old.bin",
+      first_input: "save {first}",
+      second_input: "crop 0 0 1 1\nsave {second}",
     )
   })
 }
@@ -230,5 +251,117 @@ test "a file is protected only until another frame is loaded" with scenarios {
   with_machine(() => {
     _ = output("load art.bin\nload a.hex\nsave art.bin")
     expect read_file_bytes("art.bin") == flag_bytes
+  })
+}
+
+fn all_files() -> Map<Text, List<u8>> { main_host().edit_disk((edit disk) => copy disk.files) }
+
+// Expects the last command to be refused, with every file left as it was.
+fn check_refused(commands: Str, reason: Str) {
+  before = all_files()
+  result = run_command("", input: commands)
+  expect result.exit_code == 1 and result.stderr == "dither: {reason}\n"
+  expect not result.stdout.contains("saved")
+  expect all_files() == before
+}
+
+test "a replaced file is kept byte for byte, with .prev before its ending" with scenarios {
+  (name, copy_name) = each(
+    ("out.png", "out.prev.png"),
+    ("v1.2/my.art.HEX", "v1.2/my.art.prev.HEX"),
+    ("out.prev.bin", "out.prev.prev.bin"),
+    (".bin", ".prev.bin"),
+    ("画 1..Bin", "画 1..prev.Bin"),
+  )
+
+  // The second has the size of the new .bin, and differs only in its last byte.
+  contents: List<u8> =
+    each([], flag_bytes[..5] + [0xfe], List.filled_by(70_000, at => u8(at % 251)))
+  with_machine(() => {
+    write_file(name, contents)
+    write_file(copy_name, "earlier")
+    expect output("load a.hex\nsave {name}")
+      .ends_with("\nsaved 3×2 to {name}, and kept the old one as {copy_name}\n")
+    expect read_file_bytes(copy_name) == contents
+  })
+}
+
+test "a save that replaces nothing, or the same bytes, leaves the earlier copy" with scenarios {
+  ending = each("bin", "png", "hex")
+  with_machine(() => {
+    write_file("out.prev.{ending}", "earlier")
+    expect output("load a.hex\nsave out.{ending}\nsave out.{ending}")
+      .ends_with("\nsaved 3×2 to out.{ending}".repeat(2) + "\n")
+    expect read_file("out.prev.{ending}") == "earlier"
+  })
+}
+
+test "the copy's name is printed without passing a color code on" with scenarios {
+  with_machine(() => {
+    write_file("\u{1b}[8m.bin", "old")
+    expect output("load a.hex\nsave \u{1b}[8m.bin").ends_with(" as \\x1b[8m.prev.bin\n")
+  })
+}
+
+table Hindrance  | reason: Str {
+  folder         | "it's a folder"
+  pipe           | "it's a pipe, a socket or a device that can't be used here"
+  read_only_copy | "access is denied"
+  unreadable     | "\"old.bin\": access is denied"
+}
+
+test "a save whose copy can't be made is refused, and names the copy" with scenarios {
+  hindrance = each(Hindrance.all)
+  with_machine(() => {
+    on_disk(() => match hindrance {
+      :folder => io.make_folders("old.prev.bin")
+      :pipe => file_details.make_pipe("old.prev.bin", 0o666)
+      :read_only_copy => {
+        io.save("old.prev.bin", "earlier")
+        file_details.chmod("old.prev.bin", 0o444)
+      }
+      :unreadable => file_details.chmod("old.bin", 0o200)
+    })
+
+    check_refused(
+      "load a.hex\nsave old.bin",
+      "can't keep the old file as \"old.prev.bin\": {hindrance.reason}",
+    )
+  })
+}
+
+test "a save that can't be written leaves the earlier copy" with scenarios {
+  with_machine(() => {
+    write_file("old.prev.bin", "earlier")
+    if each(true, false) {
+      on_disk(() => file_details.chmod("old.bin", 0o444))
+      check_refused("load a.hex\nsave old.bin", "\"old.bin\": access is denied")
+    } else {
+      // There's room for the copy, but never for the new file.
+      write_file("wide.hex", "808080 ".repeat(100))
+      main_host().edit_disk((edit disk) => disk.free_bytes = 50)
+      check_refused("load wide.hex\nsave old.bin", "\"old.bin\": the disk is full")
+    }
+  })
+}
+
+test "the copy never replaces the frame's own file" with scenarios {
+  loaded = each("old.prev.bin", "soft.bin", "hard.bin")
+  with_machine(() => {
+    on_disk(() => {
+      io.save("old.prev.bin", flag)
+      file_details.make_symlink("old.prev.bin", "soft.bin")
+      file_details.make_hard_link("old.prev.bin", "hard.bin")
+    })
+
+    check_refused(
+      "load {loaded}\nsave old.bin",
+      "can't keep the old file as \"old.prev.bin\": this frame was loaded from it; choose another name",
+    )
+
+    // With nothing to keep, it isn't in the way.
+    on_disk(() => io.remove("old.bin"))
+    _ = output("load {loaded}\nsave old.bin\nsave old.bin")
+    expect read_file_bytes("old.bin") == flag_bytes and read_file("old.prev.bin") == flag
   })
 }

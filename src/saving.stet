@@ -1,14 +1,48 @@
-// Puts a saved picture on the disk.
+// Puts a saved picture on the disk, and keeps a copy of the file that it replaces.
+import file_changes { Writer }
 import file_details
 import io
 import ./source { Source }
 
-pub data IsSource {}
+pub type Obstacle = is_source | copy_is_source | cannot_copy(io.Error)
 
-pub fn save(path: Path, contents: [u8], source: Source) {
+pub fn copy_name(name: Str) -> Text {
+  (stem, ending) = name.cut_last('.')
+  "{stem}.prev.{ending else panic("a name with no ending has no format")}"
+}
+
+// Returns true if it kept an old file at `copy_path`.
+pub fn save(path: Path, copy_path: Path, contents: [u8], source: Source) -> Bool {
   _turn = wait_for_turn(path)
-  if source.is_at(path) { fail IsSource {} }
-  io.save(path, contents)
+  found = io.stat(path)
+  if source.is_at(path) { fail Obstacle.is_source }
+
+  // A device has nothing to keep, and io.save refuses a folder or a pipe.
+  if found is some(stat) and stat.kind is not :file {
+    io.save(path, contents)
+    return false
+  }
+
+  var is_kept = false
+  file_changes.save_by_writer(path, (edit draft) => {
+    // The new file comes first, so that a save that can't be written doesn't cost the earlier copy.
+    draft.add(contents)
+    draft.sync()
+    is_kept = keep_old_file(path, copy_path, contents, source) catch io.Error(reason) {
+      fail Obstacle.cannot_copy(reason)
+    }
+  })
+
+  is_kept
+}
+
+// Returns false if there's nothing to keep.
+fn keep_old_file(path: Path, copy_path: Path, contents: [u8], source: Source) -> Bool {
+  stat = io.stat(path) else return false
+  if stat.size == contents.size and io.read(path) == contents { return false }
+  if source.is_at(copy_path) { fail Obstacle.copy_is_source }
+  io.copy_file(path, copy_path)
+  true
 }
 
 // Keeps other sessions' saves out of the file's folder until the result is dropped. A folder may

@@ -31,6 +31,7 @@ pub type Refusal =
   | no_frame
   | cannot_load(Text)
   | cannot_save(Text)
+  | cannot_keep(copy_name: Text, reason: Text)
   | is_source(Text)
   | outside_frame(width: Size, height: Size)
 
@@ -39,6 +40,7 @@ pub Refusal is Shown {
     match self {
       :no_frame => "no frame is loaded; type load FILE"
       :cannot_load(message) | :cannot_save(message) => message
+      :cannot_keep(copy_name, reason) => "can't keep the old file as \"{copy_name}\": {reason}"
       :is_source(name) =>
         "\"{name}\" is the file that this frame was loaded from; choose another name"
       :outside_frame(width, height) => "that crop doesn't fit in the {width}×{height} frame"
@@ -211,24 +213,28 @@ fn Session.save(self, artwork: Artwork, name: Str, format: Format) {
     used == format and is_preview_of(preview, artwork, @gamma, @matrix.matrix())
   }
 
-  claim before io.save(target, bytes, _) {
-    last Format.encode(_, _) returned bytes
-      and last Source.is_at(artwork.source, target) returned false
-  }
-
-  claim if succeeds { io.save returned _ }
-  claim never uses files except [files.read, io.save, saving.wait_for_turn]
-
-  path = typed_path(name)
-  {
-    saving.save(path, format.encode(@preview(artwork, @matrix)), artwork.source)
+  copy_name = saving.copy_name(name)
+  is_kept = {
+    contents = format.encode(@preview(artwork, @matrix))
+    saving.save(typed_path(name), typed_path(copy_name), contents, artwork.source)
   } catch e {
     fail match e {
-      saving.IsSource(_) => Refusal.is_source(name)
+      saving.Obstacle(:is_source) => Refusal.is_source(name)
+      saving.Obstacle(:copy_is_source) =>
+        Refusal.cannot_keep(copy_name, "this frame was loaded from it; choose another name")
+      saving.Obstacle(:cannot_copy(cause)) =>
+        Refusal.cannot_keep(copy_name, "{cause}".trim_prefix("\"{copy_name}\": "))
       io.Error(_) => Refusal.cannot_save("{e}")
       png.RefusedPng(_) => Refusal.cannot_save("\"{name}\": {e}")
     }
   }
 
-  Console.print("saved {artwork.area.width}×{artwork.area.height} to {system.unquoted_line(name)}")
+  saved = "saved {artwork.area.width}×{artwork.area.height} to {system.unquoted_line(name)}"
+  kept = if is_kept {
+    ", and kept the old one as {system.unquoted_line(copy_name)}"
+  } else {
+    ""
+  }
+
+  Console.print(saved + kept)
 }

@@ -141,7 +141,7 @@ test "a file is loaded by its contents, and saved by its ending" with scenarios 
       red    18.21  18.71  -0.50
       green  18.21  18.71  -0.50
       blue   42.50  43.00  -0.50
-      saved 2×1 to OLD.HEX
+      saved 2×1 to OLD.HEX, and kept the old one as OLD.prev.HEX
       2×1, gamma 1, bayer4
       6d 92
       error  mean  worst  bias
@@ -218,7 +218,7 @@ test "the protected file is the latest one loaded" with scenarios {
       red    0.21   0.29  +0.07
       green  0.21   0.29  +0.07
       blue   0.00   0.00   0.00
-      saved 2×1 to a.hex
+      saved 2×1 to a.hex, and kept the old one as a.prev.hex
       2×1, gamma 1, bayer4
       6d 49
       error  mean  worst   bias
