@@ -365,3 +365,67 @@ test "the copy never replaces the frame's own file" with scenarios {
     expect read_file_bytes("old.bin") == flag_bytes and read_file("old.prev.bin") == flag
   })
 }
+
+test "a save through a link keeps the copy beside the link" with scenarios {
+  with_machine(() => {
+    on_disk(() => {
+      io.make_folders("sub")
+      file_details.make_symlink("../old.bin", "sub/soft.bin")
+    })
+
+    expect output("load a.hex\nsave sub/soft.bin").ends_with(" as sub/soft.prev.bin\n")
+    expect read_file_bytes("old.bin") == flag_bytes
+    expect read_file("sub/soft.prev.bin") == "old" and read_file("old.prev.bin") is none
+  })
+}
+
+test "a link to a device or to nothing has no file to keep" with scenarios {
+  with_machine(() => {
+    on_disk(() => {
+      file_details.make_symlink("/dev/null", "null.bin")
+      file_details.make_symlink("new.bin", "soft.bin")
+    })
+
+    expect output("load a.hex\nsave null.bin\nsave soft.bin")
+      .ends_with("\nsaved 3×2 to null.bin\nsaved 3×2 to soft.bin\n")
+    expect read_file_bytes("new.bin") == flag_bytes
+    expect all_files().all((name, _) => not name.contains("prev"))
+  })
+}
+
+test "the copy takes the place of a link, and not of the file that it leads to" with scenarios {
+  target: Path = each("art.bin", "old.bin", "missing.bin", "/dev/null")
+  with_machine(() => {
+    on_disk(() => file_details.make_symlink(target, "old.prev.bin"))
+    _ = output("load a.hex\nsave old.bin")
+    expect read_file_bytes("old.bin") == flag_bytes and read_file("old.prev.bin") == "old"
+    expect read_file("art.bin") == flag and read_file("missing.bin") is none
+  })
+}
+
+test "a file that's a hard link to its earlier copy is kept" with scenarios {
+  with_machine(() => {
+    on_disk(() => file_details.make_hard_link("old.bin", "old.prev.bin"))
+    _ = output("load a.hex\nsave old.bin")
+    expect read_file_bytes("old.bin") == flag_bytes and read_file("old.prev.bin") == "old"
+  })
+}
+
+test "a save through a link to its own copy is refused" with scenarios {
+  is_chain = each(false, true)
+  with_machine(() => {
+    on_disk(() => {
+      file_details.make_symlink("out.prev.bin", "out.bin")
+      if is_chain {
+        file_details.make_symlink("old.bin", "out.prev.bin")
+      } else {
+        io.save("out.prev.bin", "old")
+      }
+    })
+
+    check_refused(
+      "load a.hex\nsave out.bin",
+      "can't keep the old file as \"out.prev.bin\": \"out.bin\" links to it",
+    )
+  })
+}

@@ -4,7 +4,7 @@ import file_details
 import io
 import ./source { Source }
 
-pub type Obstacle = is_source | copy_is_source | cannot_copy(io.Error)
+pub type Obstacle = is_source | copy_is_source | links_to_copy | cannot_copy(io.Error)
 
 pub fn copy_name(name: Str) -> Text {
   (stem, ending) = name.cut_last('.')
@@ -41,9 +41,17 @@ fn keep_old_file(path: Path, copy_path: Path, contents: [u8], source: Source) ->
   stat = io.stat(path) else return false
   if stat.size == contents.size and io.read(path) == contents { return false }
   if source.is_at(copy_path) { fail Obstacle.copy_is_source }
+
+  // The new file would land on the copy. A hard link is no danger, since a rename parts the two.
+  if is_link(path) and io.is_same_file(path, copy_path) { fail Obstacle.links_to_copy }
+
+  // A copy would go through a link, and replace a file that the user never named.
+  if is_link(copy_path) { io.remove(copy_path) }
   io.copy_file(path, copy_path)
   true
 }
+
+fn is_link(path: Path) -> Bool { io.stat_no_follow(path) is some(stat) and stat.kind is :link }
 
 // Keeps other sessions' saves out of the file's folder until the result is dropped. A folder may
 // take files and yet have no lock to give, so it's left to the save to find any fault with it.

@@ -222,6 +222,7 @@ fn Session.save(self, artwork: Artwork, name: Str, format: Format) {
       saving.Obstacle(:is_source) => Refusal.is_source(name)
       saving.Obstacle(:copy_is_source) =>
         Refusal.cannot_keep(copy_name, "this frame was loaded from it; choose another name")
+      saving.Obstacle(:links_to_copy) => Refusal.cannot_keep(copy_name, "\"{name}\" links to it")
       saving.Obstacle(:cannot_copy(cause)) =>
         Refusal.cannot_keep(copy_name, "{cause}".trim_prefix("\"{copy_name}\": "))
       io.Error(_) => Refusal.cannot_save("{e}")
