@@ -5,6 +5,7 @@ import server/scenarios {
   CommandResult, HostProcess, becomes_true, check_all_or_nothing, check_concurrent, main_host,
   power_loss, read_file, read_file_bytes, run_command, set_disk_fault, start_command, write_file,
 }
+import sim
 import tasks
 import ./main
 
@@ -427,5 +428,30 @@ test "a save through a link to its own copy is refused" with scenarios {
       "load a.hex\nsave out.bin",
       "can't keep the old file as \"out.prev.bin\": \"out.bin\" links to it",
     )
+  })
+}
+
+test "what another program saves while the copy is being made isn't lost" with scenarios {
+  operation = each(1..=60)
+  with_machine(() => {
+    (result, was_in_time) = sim.pause_at_file_operation(
+      operation,
+      1m,
+      () => run_command("a.hex", input: "save old.bin"),
+      _ => {
+        // Once the copy is there, the rename may be all that's left.
+        is_in_time = read_file("old.prev.bin") is none
+        if is_in_time { write_file("old.bin", "repainted") }
+        is_in_time
+      },
+    )
+
+    if operation == 60 { expect was_in_time is none }  // So no operation was left out.
+    kept = if was_in_time == true { "repainted" } else { "old" }
+    if result.exit_code == 0 {
+      expect read_file_bytes("old.bin") == flag_bytes and read_file("old.prev.bin") == kept
+    } else {
+      expect read_file("old.bin") == "repainted"
+    }
   })
 }

@@ -31,6 +31,9 @@ pub fn save(path: Path, copy_path: Path, contents: [u8], source: Source) -> Bool
     is_kept = keep_old_file(path, copy_path, contents, source) catch io.Error(reason) {
       fail Obstacle.cannot_copy(reason)
     }
+
+    // Other programs don't take turns, and what one has saved since may not be in the copy.
+    if io.stat(path) != found { fail io.error(path, :changed) }
   })
 
   is_kept
