@@ -154,8 +154,15 @@ fn Model.run(edit self, step: Step) -> Bool {
       @window = whole(@picture)
     }
     :save(ending) => {
-      @saved["out.{ending.name}"] = @dither(@choice)
-      @printed.push(:text("saved {@window.width}×{@window.height} to out.{ending.name}"))
+      (name, rows) = ("out.{ending.name}", @dither(@choice))
+      var line = "saved {@window.width}×{@window.height} to {name}"
+      if @saved.get(name) is some(before) and stored(before, ending) != stored(rows, ending) {
+        @saved["out.prev.{ending.name}"] = copy before
+        line.add(", and kept the old one as out.prev.{ending.name}")
+      }
+
+      @saved[name] = rows
+      @printed.push(:text(line))
       return true
     }
     :crop(none) => @window = whole(@picture)
@@ -171,6 +178,13 @@ fn Model.run(edit self, step: Step) -> Bool {
 
   @printed += @report(step)
   true
+}
+
+// What a file's bytes depend on. A .bin doesn't say where its rows end.
+fn stored(rows: [List<Dithered>], ending: Ending) -> Text {
+  rows
+    .map(row => row.map(pixel => number(pixel, none)).join(""))
+    .join(if ending is :bin { "" } else { "/" })
 }
 
 fn whole(picture: Picture) -> Window {
@@ -421,12 +435,12 @@ fn hex_file(picture: Picture) -> Text {
 fn check_saved(name: Str, rows: [List<Dithered>]) {
   contents = read_file_bytes(name) else panic("{name} is missing")
   bytes = rows.map(row => row.map(pixel => number(pixel, none)))
-  if name == "out.bin" {
+  if name.ends_with(".bin") {
     expect contents.map(byte => Int(byte).hex(2)) == bytes.flat_map(row => row)
     return
   }
 
-  if name == "out.hex" {
+  if name.ends_with(".hex") {
     expect contents == "{hex_file(rows.map(row => row.map(stored_color)))}\n".bytes
   }
 
@@ -478,6 +492,9 @@ fn check_session(pictures: [Picture], steps: [Step], output: Output = Output {})
     }
 
     for name, rows in model.saved { check_saved(name, rows) }
+    for name in Ending.all.map(ending => "out.prev.{ending.name}") {
+      expect (read_file_bytes(name) is not none) == model.saved.has(name)
+    }
   })
 }
 
@@ -528,6 +545,16 @@ test "what's saved is what was shown, whatever the gamma, the matrix and the cro
   setup: List<Step> = [:gamma(hundredths), :matrix(choice), :load(false), :crop(window)]
   saves = Ending.all.map(ending => Step.save(ending))
   check_session([noise(12, 12, seed)], setup + saves + [Step.show])
+}
+
+test "the copy is the last version that differed, however often it's saved" (
+  seed: u64,
+  ending: Ending,
+  changes: [Step; 3],
+) with scenarios {
+  saves = changes.flat_map(change => [change, Step.save(ending)])
+  pictures = [noise(6, 6, seed), noise(4, 9, seed)]
+  check_session(pictures, [Step.load(false), Step.save(ending)] + saves)
 }
 
 test "any commands, in any order, print as the model says" (
