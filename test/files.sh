@@ -19,6 +19,30 @@ ln -s ../game/tiles.hex work/tiles.hex
 test -L work/tiles.hex
 cmp flag.hex game/tiles.hex
 
+# The old file is kept beside the link, and stays private.
+chmod 600 game/tiles.hex
+(cd work && printf 'crop 0 0 1 1\nsave tiles.hex\n' | "$PROGRAM" ../flag.hex > out)
+cmp flag.hex work/tiles.prev.hex
+test "$(ls -A game)" = tiles.hex
+ls -l work/tiles.prev.hex | grep -q '^-rw-------'
+
+# The disk takes this name, but not the copy's, which is five bytes longer.
+long=$(printf '%0251d' 0)
+echo old > "$long.hex"
+printf 'save %s.hex\n' "$long" | "$PROGRAM" flag.hex > out 2> refusals || test $? -eq 1
+grep -q "$long.prev.hex" refusals
+grep -qx old "$long.hex"
+
+# Eight sessions save a different pixel each, at once. The last two are left.
+echo '000000 240000 490000 6d0000 920000 b60000 db0000 ff0000' > reds.hex
+for x in 0 1 2 3 4 5 6 7; do
+  printf 'matrix nearest\ncrop %s 0 1 1\nsave red.hex\n' "$x" | "$PROGRAM" reds.hex > "red$x.out" &
+done
+wait
+test "$(cat red?.out | grep -c '^saved')" -eq 8
+test "$(cat red?.out | grep -c 'kept the old one')" -eq 7
+test "$(sort -u red.hex red.prev.hex | wc -l)" -eq 2
+
 # A paint program replaces the frame's file. Many disks would give its old number to the next new
 # file, which mustn't be taken for it.
 cp flag.hex art.hex

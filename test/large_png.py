@@ -32,6 +32,7 @@ def run(contents, commands):
 
 
 # Each is red and then clear, by turns. The thin ones are tiny files.
+last_saved = {}
 pair = b"\xff\x00\x00\xff\x12\x34\x56\x00"
 for width, height, stored in [
     (4096, 4096, (b"\0" + pair * 2048) * 4096),
@@ -50,6 +51,12 @@ for width, height, stored in [
     compressed = saved[41:-16]
     assert saved == png(width, height, 8, 2, compressed)
     assert zlib.decompress(compressed) == stored.replace(pair[:4], b"\xff\0\0").replace(pair[4:], b"\0\0\0")
+
+    # Each shape replaces the files of the one before, but they all have the same .bin.
+    for name, contents in last_saved.items():
+        assert read(name) == contents
+    assert not os.path.exists("out.prev.bin")
+    last_saved = {"out.prev.hex": text, "out.prev.png": saved}
 
 # A header of one pixel, with data that would unpack to 16 GB.
 packer = zlib.compressobj()
