@@ -13,6 +13,27 @@ pub fn copy_name(name: Str) -> Text {
 
 // Returns true if it kept an old file at `copy_path`.
 pub fn save(path: Path, copy_path: Path, contents: [u8], source: Source) -> Bool {
+  claim before io.save(target, bytes, _) {
+    is_target(target, path, source)
+      and bytes == contents
+      and any io.stat(at) returned some(stat) { identical(at, path) and stat.kind is not :file }
+  }
+
+  claim before file_changes.save_by_writer(target, _, _) { is_target(target, path, source) }
+  claim before io.copy_file(_, target, _) { is_target(target, copy_path, source) }
+  claim before io.remove(target, _) { is_target(target, copy_path, source) }
+  claim if succeeds { io.save returned _ or file_changes.save_by_writer returned _ }
+  claim never uses files except [
+    files.read,
+    io.save,
+    file_changes.save_by_writer,
+    Writer.add,
+    Writer.sync,
+    io.copy_file,
+    io.remove,
+    wait_for_turn,
+  ]
+
   _turn = wait_for_turn(path)
   found = io.stat(path)
   if source.is_at(path) { fail Obstacle.is_source }
@@ -25,6 +46,15 @@ pub fn save(path: Path, copy_path: Path, contents: [u8], source: Source) -> Bool
 
   var is_kept = false
   file_changes.save_by_writer(path, (edit draft) => {
+    // The draft replaces the file only if this succeeds.
+    claim if succeeds {
+      Writer.add.calls.size == 1
+        and Writer.add(_, contents) returned _
+        and is_old_file_safe(path, copy_path, contents)
+    }
+
+    claim before io.copy_file(_, _, _) { Writer.sync returned _ }
+
     // The new file comes first, so that a save that can't be written doesn't cost the earlier copy.
     draft.add(contents)
     draft.sync()
@@ -39,8 +69,24 @@ pub fn save(path: Path, copy_path: Path, contents: [u8], source: Source) -> Bool
   is_kept
 }
 
+// True if `target` is the path that's meant, and has just been found not to be the frame's own
+// file.
+spec fn is_target(target: Path, meant: Path, source: Source) -> Bool {
+  identical(target, meant) and last Source.is_at(source, target) returned false
+}
+
+// True if the old file has been copied, or was found to be missing or to have the new bytes.
+spec fn is_old_file_safe(path: Path, copy_path: Path, contents: [u8]) -> Bool {
+  io.copy_file(path, copy_path) returned _
+    or io.stat(path) returned none
+    or any io.read(from, _) returned bytes { identical(from, path) and bytes == contents }
+}
+
 // Returns false if there's nothing to keep.
 fn keep_old_file(path: Path, copy_path: Path, contents: [u8], source: Source) -> Bool {
+  claim if succeeds { is_old_file_safe(path, copy_path, contents) }
+  claim if succeeds { result == (io.copy_file returned _) }
+
   stat = io.stat(path) else return false
   if stat.size == contents.size and io.read(path) == contents { return false }
   if source.is_at(copy_path) { fail Obstacle.copy_is_source }

@@ -213,6 +213,13 @@ fn Session.save(self, artwork: Artwork, name: Str, format: Format) {
     used == format and is_preview_of(preview, artwork, @gamma, @matrix.matrix())
   }
 
+  claim before saving.save(_, _, bytes, source) {
+    last Format.encode(_, _) returned bytes and identical(source, artwork.source)
+  }
+
+  claim if succeeds { saving.save returned _ }
+  claim never uses files except [files.read, saving.save]
+
   copy_name = saving.copy_name(name)
   is_kept = {
     contents = format.encode(@preview(artwork, @matrix))
