@@ -36,7 +36,8 @@
 - `save` keeps an ordinary file that it replaces with different bytes, under the name as typed with `.prev` before its ending. That replaces any earlier copy, which otherwise stays.
 - If the copy can't be made, the save is refused with a reason that names it. That's so if the old file can't be read, or if the copy's name has a folder, a pipe, a read-only file or the frame's own file. It's also so if the name that's saved is a symbolic link to the file under the copy's name.
 - A symbolic link under the copy's name is removed to make way, and the file that it led to is left alone.
-- The copy is made once the new file is ready, and before the rename. So an earlier copy outlives a refused save, unless that's stopped at the last step. The old bytes are then under both names.
+- The copy is made once the new file is ready, and before the rename. So an earlier copy outlives a refused save, unless that's stopped between the two, as by a kill, a failing disk or another program's change to the file. The file itself isn't replaced then.
+- A first copy gets the old file's permissions, and later ones keep the earlier copy's.
 - Saves in one folder take turns, where the folder can be locked, so a save also waits for any other program that has locked it. A save is refused if it sees that another program has changed its file in the meantime.
 - `compare` and `error` print once, and don't change what's chosen. `vs` may be left out after a name.
 - A paste is one command, so several that are pasted at once don't run one by one. A tab or a pasted line break separates a command's words as a space does. So a matrix can be pasted over several lines, but only slashes mark its rows.

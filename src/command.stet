@@ -165,7 +165,10 @@ const file_help = """
   A PNG may be gray, RGB or indexed, with up to {png.max_pixels.with_commas()} pixels, but not 16-bit
   or interlaced. Transparency is laid over black. save writes just the crop, and a
   .bin has an RRRGGGBB byte for each pixel. It replaces a file without asking, but
-  never the one that the frame was loaded from, and it makes no folders.
+  never the one that the frame was loaded from, and it makes no folders. If the
+  old file had other bytes, it's kept with .prev before its ending, so out.png is
+  kept as out.prev.png. That replaces any earlier copy. If the copy can't be made,
+  the save is refused.
   """
 
 pub fn matrix_help() -> Text {

@@ -137,8 +137,9 @@ test "nothing runs after quit" with scenarios {
 
 test "help lists the commands and the matrices" with scenarios {
   with_tool(() => {
-    expect output("help")
-      .contains(each("load FILE", "save FILE", "16,777,216 pixels", "bayer8", "custom"))
+    expect output("help").contains(
+      each("load FILE", "save FILE", "16,777,216 pixels", "out.prev.png", "bayer8", "custom")
+    )
   })
 }
 
