@@ -257,3 +257,11 @@ test "there's one warning exactly when blocks are drawn without 24-bit color" wi
     expect drawn.count("approximate") == Int(is_approximate)
   })
 }
+
+test "at any terminal, a save still works after a slip" with scenarios {
+  terminal_kind = each("TERM=xterm", "TERM=dumb")
+  with_machine(() => {
+    app = start_command("HOME=home {terminal_kind} gray.hex", has_terminal: true)
+    press(app, "laod gray.hex\rsave out.hex\r", "saved 2×1 to out.hex")
+  })
+}
