@@ -104,6 +104,9 @@ pub fn parse(line: Str) -> Command? {
   }
 }
 
+// True even if the rest of the line is wrong.
+pub fn is_save(line: Str) -> Bool { first_word(line).0 == "save" }
+
 // Returns the first word and the rest, without the spaces around them.
 fn first_word(text: Str) -> (Str, Str) {
   word = text.words().first() else ""

@@ -133,12 +133,23 @@ data Output { has_color: Bool = false, width: TerminalWidth? = none }
 type Model {
   files: List<Picture>,
   output: Output,
+  is_typed: Bool,
   picture: Picture = [],
   window: Window = Window { left: 0, top: 0, width: 1, height: 1 },
   choice: Choice = :named(:bayer4),
   gamma: F64 = 1,
   printed: List<Line> = [],
   saved: Map<Text, List<List<Dithered>>> = Map(),
+  refused: List<Step> = [],
+  late_saves: Int = 0,  // saves that were refused because of an earlier line
+}
+
+fn Step.is_save(self) -> Bool { @typed().starts_with("save ") }
+
+fn Model.enter(edit self, step: Step) {
+  is_late = not @is_typed and step.is_save() and @refused.any(earlier => not earlier.is_save())
+  if is_late { @late_saves += 1 }
+  if is_late or not @run(step) { @refused.push(step) }
 }
 
 // Returns false if the step is refused.
@@ -458,27 +469,34 @@ fn stored_color(pixel: Dithered) -> [u8; 3] {
 // One table, with a title such as "custom 5×5 error".
 const widest_table = 38
 
-fn check_session(pictures: [Picture], steps: [Step], output: Output = Output {}) {
-  var model = Model { files: pictures, output }, refusals = 0
-  for step in steps {
-    if not model.run(step) { refusals += 1 }
-  }
+// The steps are piped in, or else typed at a terminal that has no line editor to draw.
+fn check_session(
+  pictures: [Picture],
+  steps: [Step],
+  output: Output = Output {},
+  is_typed: Bool = false,
+) {
+  var model = Model { files: pictures, output, is_typed }
+  for step in steps { model.enter(step) }
 
   texts = pictures.map(hex_file)
   files = [("0", texts[0].bytes), ("1", texts[texts.size - 1].bytes), ("bad", "ff".bytes)]
   scenarios.run(main.main, autostart: false, files: files, () => {
     commands = steps.map(step => step.typed()).join("\n")
     app = start_command(
-      if output.has_color { "--color on" } else { "--color off" },
-      piped_input: commands.bytes,
-      has_terminal: output.width is not none,
+      "HOME=home TERM=dumb --color {if output.has_color { "on" } else { "off" }}",
+      piped_input: if is_typed { none } else { some(commands.bytes) },
+      has_piped_output: output.width is none,
+      has_terminal: is_typed or output.width is not none,
     )
     if output.width is some(width) { app.resize(width, 24) }
-    expect app.wait_for_exit(5s) == Int(refusals > 0)
-    expect app.stderr().lines().size == refusals
+    if is_typed { app.type_text("{commands}\nquit\n") }
+    expect app.wait_for_exit(5s) == Int(model.refused.size > 0)
+    expect app.stderr().lines().size == model.refused.size
+    expect app.stderr().count("an earlier line was refused") == model.late_saves
 
     printed = app.stdout()
-    lines = printed.lines()
+    lines = printed.lines()[Int(is_typed)..]  // A person is greeted first.
     expect lines.size == model.printed.size
     for at, line in lines {
       // A sentence can still be read if it wraps, but a picture or a table can't.
@@ -541,20 +559,22 @@ test "what's saved is what was shown, whatever the gamma, the matrix and the cro
   hundredths: Hundredths,
   choice: Choice,
   window: Window,
+  is_typed: Bool,
 ) with scenarios {
   setup: List<Step> = [:gamma(hundredths), :matrix(choice), :load(false), :crop(window)]
   saves = Ending.all.map(ending => Step.save(ending))
-  check_session([noise(12, 12, seed)], setup + saves + [Step.show])
+  check_session([noise(12, 12, seed)], setup + saves + [Step.show], is_typed: is_typed)
 }
 
 test "the copy is the last version that differed, however often it's saved" (
   seed: u64,
   ending: Ending,
   changes: [Step; 3],
+  is_typed: Bool,
 ) with scenarios {
   saves = changes.flat_map(change => [change, Step.save(ending)])
   pictures = [noise(6, 6, seed), noise(4, 9, seed)]
-  check_session(pictures, [Step.load(false), Step.save(ending)] + saves)
+  check_session(pictures, [Step.load(false), Step.save(ending)] + saves, is_typed: is_typed)
 }
 
 test "any commands, in any order, print as the model says" (
@@ -563,9 +583,15 @@ test "any commands, in any order, print as the model says" (
   before_loading: Step,
   steps: Steps,
   output: Output,
+  is_typed: Bool,
 ) with scenarios {
   pictures = sizes.map(((width, height)) => noise(width, height, seed))
-  check_session(pictures, [before_loading, Step.load(false)] + steps + [Step.show], output)
+  check_session(
+    pictures,
+    [before_loading, Step.load(false)] + steps + [Step.show],
+    output,
+    is_typed,
+  )
 }
 
 test "every preset prints as the model says" with scenarios {

@@ -35,9 +35,9 @@ pub fn run(edit session: Session, color: ColorChoice) -> u8 {
     Console.print("Colors are approximate here. If this terminal has 24-bit color, use --color on.")
   }
 
-  if not Terminal.is_terminal(:input) { return run_plain_lines(edit session, color) }
+  if not Terminal.is_terminal(:input) { return run_plain_lines(edit session, color, :script) }
   run_prompt(edit session, color) catch terminal.NoTerminal(_) {
-    return run_plain_lines(edit session, color)
+    return run_plain_lines(edit session, color, :person)
   }
 
   0
@@ -90,8 +90,13 @@ fn ask_for_matrix(current: MatrixChoice) -> Size? {
   })
 }
 
+type Author = person | script
+
 // Runs every line of standard input, and returns 1 if any was refused, so that a script can tell.
-fn run_plain_lines(edit session: Session, color: ColorChoice) -> u8 {
+fn run_plain_lines(edit session: Session, color: ColorChoice, author: Author) -> u8 {
+  // A script can't see that a line was refused, so it would go on to save the wrong picture.
+  claim before Session.save(_, _, _, _) { author is :person or were_only_saves_refused() }
+
   var input = io.stdin(), exit_code: u8 = 0
   while input.read_line() is some(line) {
     match run_line(edit session, line.utf8_lossy(), color) {
@@ -103,6 +108,10 @@ fn run_plain_lines(edit session: Session, color: ColorChoice) -> u8 {
   }
 
   exit_code
+}
+
+spec fn were_only_saves_refused() -> Bool {
+  every run_line(_, line, _) returned outcome { outcome is not :refused or commands.is_save(line) }
 }
 
 type Outcome = done | refused | wants_menu | quit
