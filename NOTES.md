@@ -14,6 +14,7 @@
 8. Saving never changes the file that my frame was loaded from.
 9. A save that's refused or interrupted leaves any old file whole, and never half of a new one under that name.
 10. When a save has replaced a file with different bytes, the old bytes are all there under the `.prev` name.
+11. A script saves nothing once a line other than a `save` has been refused.
 
 ## Other rules
 - A session starts with `bayer4` and a gamma of 1. Only the history is kept between sessions.
@@ -46,4 +47,5 @@
 - A terminal with only 16 or 256 colors gets the nearest ones, which can hide the pattern. One line says that they're approximate, whether commands are typed or piped.
 - Lines typed at the prompt go in the history, even refused ones. Piped commands don't, and nor do those on a terminal that can't edit a line.
 - One failure to read or save the history, even another program holding the file for 2 seconds, stops it for the session. There's one warning, and the session goes on. It isn't saved if the file is a link out of its folder, and it's never trimmed.
+- A script is any run whose commands come from a pipe or a file, and a `save` is any line whose first word is `save`. Once a script has stopped saving, that's the reason that each `save` gets, whatever else is wrong with it.
 - A refused command prints its reason on standard error, as one line with any control characters escaped, and the next one still runs. Without the prompt, the exit code is then 1. It's 2 for a bad option, or if the frame on the command line can't be loaded.

@@ -72,6 +72,7 @@ pub InvalidCommand is Shown {
 // Returns none for a blank line.
 pub fn parse(line: Str) -> Command? {
   claim never panics
+  claim if succeeds and result is some(:save(_, _)) { is_save(line) }
   claim if succeeds and result is some(:matrix(choice)) {
     first_word(line).0 == "matrix" and is_typed_as(choice, first_word(line).1)
   }

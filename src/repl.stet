@@ -97,11 +97,22 @@ fn run_plain_lines(edit session: Session, color: ColorChoice, author: Author) ->
   // A script can't see that a line was refused, so it would go on to save the wrong picture.
   claim before Session.save(_, _, _, _) { author is :person or were_only_saves_refused() }
 
-  var input = io.stdin(), exit_code: u8 = 0
-  while input.read_line() is some(line) {
-    match run_line(edit session, line.utf8_lossy(), color) {
+  var input = io.stdin(), exit_code: u8 = 0, may_save = true
+  while input.read_line() is some(bytes) {
+    invariant if may_save { author is :person or were_only_saves_refused() }
+
+    line = bytes.utf8_lossy()
+    if not may_save and commands.is_save(line) {
+      Log.line("dither: an earlier line was refused, so this script saves nothing more")
+      continue
+    }
+
+    match run_line(edit session, line, color) {
       :done => {}
-      :refused => exit_code = 1
+      :refused => {
+        exit_code = 1
+        if author is :script and not commands.is_save(line) { may_save = false }
+      }
       :wants_menu => Console.print(commands.matrix_help())
       :quit => break
     }

@@ -185,12 +185,14 @@ test "the frame's own file is refused by any spelling or link" with scenarios {
       file_details.make_hard_link("art.bin", "hard.bin")
     })
 
+    // These are typed, since a script would save nothing after the failed load.
     for loaded in names {
-      result = run_command(
-        loaded,
-        input: "crop 0 0 1 1\nload missing\n{names.map(name => "save {name}\n").join("")}",
+      app = start_command("TERM=dumb {loaded}", has_terminal: true)
+      app.type_text(
+        "crop 0 0 1 1\nload missing\n{names.map(name => "save {name}\n").join("")}quit\n"
       )
-      expect result.stderr.count("is the file that this frame was loaded from") == names.size
+      expect app.wait_for_exit(5s) == 1
+      expect app.stderr().count("is the file that this frame was loaded from") == names.size
     }
 
     expect read_file("art.bin") == flag
