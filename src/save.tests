@@ -306,6 +306,22 @@ test "the copy's name is printed without passing a color code on" with scenarios
   })
 }
 
+fn mode_of(path: Path) -> Int {
+  found = main_host()
+    .run_function(() => file_details.metadata(path, follow: false) catch e { panic("{e}") })
+  found?.mode else panic("{path} is missing")
+}
+
+test "a shared file's copy is shared, and a private file's copy is private" with scenarios {
+  mode = each(0o664, 0o600)
+  with_machine(() => {
+    if mode == 0o600 { on_disk(() => io.save("old.prev.bin", "earlier")) }
+    on_disk(() => file_details.chmod("old.bin", mode))
+    _ = output("load a.hex\nsave old.bin")
+    expect mode_of("old.prev.bin") == mode
+  })
+}
+
 table Hindrance  | reason: Str {
   folder         | "it's a folder"
   pipe           | "it's a pipe, a socket or a device that can't be used here"
