@@ -306,10 +306,15 @@ test "the copy's name is printed without passing a color code on" with scenarios
   })
 }
 
-fn mode_of(path: Path) -> Int {
-  found = main_host()
-    .run_function(() => file_details.metadata(path, follow: false) catch e { panic("{e}") })
-  found?.mode else panic("{path} is missing")
+data Permissions { mode: Int, group: Int }
+
+fn permissions(name: Str) -> Permissions {
+  found = main_host().run_function(() => {
+    file_details.metadata("./{name}", follow: false) catch e { panic("{e}") }
+  })
+
+  some(details) = found else panic("{name} is missing")
+  Permissions { mode: details.mode, group: details.group }
 }
 
 test "a shared file's copy is shared, and a private file's copy is private" with scenarios {
@@ -318,7 +323,73 @@ test "a shared file's copy is shared, and a private file's copy is private" with
     if mode == 0o600 { on_disk(() => io.save("old.prev.bin", "earlier")) }
     on_disk(() => file_details.chmod("old.bin", mode))
     _ = output("load a.hex\nsave old.bin")
-    expect mode_of("old.prev.bin") == mode
+    expect permissions("old.prev.bin").mode == mode
+  })
+}
+
+// The owner can always read and write, so these are just the bits for the group and for others.
+type Bits = Int where 0 <= it <= 0o77
+data Sharing { bits: Bits, has_other_group: Bool }
+
+fn share(path: Path, sharing: Sharing) {
+  file_details.chown(path, none, Int(sharing.has_other_group))
+  file_details.chmod(path, 0o600 + sharing.bits)
+}
+
+// Looks at the copy just before the save's nth file operation, and again at the end. Returns false
+// if there weren't that many.
+fn check_permissions(file: Sharing, earlier: Sharing?, umask: Bits, name: Str, n: Int) -> Bool {
+  main_host().edit_disk((edit disk) => disk.default_umask = umask)
+  on_disk(() => {
+    file_details.make_symlink("old.bin", "soft.bin")
+    share("old.bin", file)
+    if earlier is some(sharing) {
+      io.save("./{name}.prev.bin", "earlier")
+      share("./{name}.prev.bin", sharing)
+    }
+  })
+
+  wanted = permissions("old.bin")
+  (_, paused) = sim.pause_at_file_operation(
+    n,
+    1m,
+    () => output("load a.hex\nsave {name}.bin"),
+    _ => {
+      // An empty draft counts, since whoever opens it now can read it later.
+      for found, contents in all_files() {
+        if not found.contains(".prev.") or contents == "earlier".bytes { continue }
+        expect permissions(found) == wanted or permissions(found).mode == 0o600
+      }
+
+      true
+    },
+  )
+
+  expect read_file("{name}.prev.bin") == "old" and permissions("{name}.prev.bin") == wanted
+  paused is not none
+}
+
+type Operation = Int where 1 <= it <= 80
+
+test "a copy has its file's permissions, whatever the umask or the earlier copy had" (
+  file: Sharing,
+  earlier: Sharing?,
+  umask: Bits,
+  is_linked: Bool,
+  operation: Operation,
+) with scenarios {
+  with_machine(() => {
+    _ = check_permissions(file, earlier, umask, if is_linked { "soft" } else { "old" }, operation)
+  })
+}
+
+test "at no step of a save is the copy more open than its file" with scenarios {
+  operation = each(1..=80)
+  with_machine(() => {
+    file = Sharing { bits: 0o40, has_other_group: true }
+    earlier = Sharing { bits: 0o66, has_other_group: false }
+    was_paused = check_permissions(file, earlier, 0, "old", operation)
+    if operation == 80 { expect not was_paused }  // So no operation was left out.
   })
 }
 
