@@ -15,6 +15,7 @@
 9. A save that's refused or interrupted leaves any old file whole, and never half of a new one under that name.
 10. When a save has replaced a file with different bytes, the old bytes are all there under the `.prev` name.
 11. A script saves nothing once a line other than a `save` has been refused.
+12. A kept copy has the permissions of the file that it keeps, and is never more open than that while it's being written.
 
 ## Other rules
 - A session starts with `bayer4` and a gamma of 1. Only the history is kept between sessions.
@@ -38,7 +39,7 @@
 - If the copy can't be made, the save is refused with a reason that names it. That's so if the old file can't be read, or if the copy's name has a folder, a pipe, a read-only file or the frame's own file. It's also so if the name that's saved is a symbolic link to the file under the copy's name.
 - A symbolic link under the copy's name is removed to make way, and the file that it led to is left alone.
 - The copy is made once the new file is ready, and before the rename. So an earlier copy outlives a refused save, unless that's stopped between the two, as by a kill, a failing disk or another program's change to the file. The file itself isn't replaced then.
-- A first copy gets the old file's permissions, and later ones keep the earlier copy's.
+- A copy's permissions are the old file's read, write and execute bits, its group and its access list, and its owner if I may give files away. Where the copy can't have that group, the save is refused, unless the group has just the rights that everyone has.
 - Saves in one folder take turns, where the folder can be locked, so a save also waits for any other program that has locked it. A save is refused if it sees that another program has changed its file in the meantime.
 - `compare` and `error` print once, and don't change what's chosen. `vs` may be left out after a name.
 - A paste is one command, so several that are pasted at once don't run one by one. A tab or a pasted line break separates a command's words as a space does. So a matrix can be pasted over several lines, but only slashes mark its rows.

@@ -158,7 +158,7 @@ test "a save waits while the folder that its file is in is locked" with scenario
   })
 }
 
-test "a folder that can't be locked still takes a save" with scenarios {
+test "a folder that can't be locked still takes a save, and its copy" with scenarios {
   with_machine(() => {
     on_disk(() => io.make_folders("drop"))
     if each(true, false) {
@@ -169,6 +169,9 @@ test "a folder that can't be locked still takes a save" with scenarios {
 
     _ = output("load a.hex\nsave drop/out.bin")
     expect read_file_bytes("drop/out.bin") == flag_bytes
+
+    _ = output("load a.hex\ncrop 0 0 1 1\nsave drop/out.bin\ncrop off\nsave drop/out.bin")
+    expect read_file_bytes("drop/out.prev.bin") == flag_bytes[..1]
   })
 }
 
@@ -393,6 +396,35 @@ test "at no step of a save is the copy more open than its file" with scenarios {
   })
 }
 
+test "a disk that has one mode for every file still takes a copy" with scenarios {
+  with_machine(() => {
+    main_host().edit_disk((edit disk) => disk.fixed_mode = 0o755)
+    _ = output("load a.hex\nsave out.bin\ncrop 0 0 1 1\nsave out.bin")
+    expect read_file_bytes("out.prev.bin") == flag_bytes
+  })
+}
+
+test "a copy that can't be given its file's group is refused" with scenarios {
+  with_machine(() => {
+    // The folder gives its group to the new file, but the copy goes beside the link.
+    on_disk(() => {
+      io.make_folders("team")
+      io.save("team/art.bin", "old")
+      file_details.make_symlink("team/art.bin", "soft.bin")
+      file_details.chown("team", 5, 7)
+      file_details.chmod("team", 0o2755)
+      file_details.chown("team/art.bin", 5, 7)
+      file_details.chmod("team/art.bin", 0o640)
+    })
+
+    main_host().edit_disk((edit disk) => disk.user = 5)
+    check_refused(
+      "load a.hex\nsave soft.bin",
+      "can't keep the old file as \"soft.prev.bin\": access is denied",
+    )
+  })
+}
+
 table Hindrance  | reason: Str {
   folder         | "it's a folder"
   pipe           | "it's a pipe, a socket or a device that can't be used here"
@@ -521,7 +553,7 @@ test "a save through a link to its own copy is refused" with scenarios {
 }
 
 test "what another program saves while the copy is being made isn't lost" with scenarios {
-  operation = each(1..=60)
+  operation = each(1..=80)
   with_machine(() => {
     (result, was_in_time) = sim.pause_at_file_operation(
       operation,
@@ -535,7 +567,7 @@ test "what another program saves while the copy is being made isn't lost" with s
       },
     )
 
-    if operation == 60 { expect was_in_time is none }  // So no operation was left out.
+    if operation == 80 { expect was_in_time is none }  // So no operation was left out.
     kept = if was_in_time == true { "repainted" } else { "old" }
     if result.exit_code == 0 {
       expect read_file_bytes("old.bin") == flag_bytes and read_file("old.prev.bin") == kept

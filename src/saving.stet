@@ -2,6 +2,7 @@
 import file_changes { Writer }
 import file_details
 import io
+import ./copying
 import ./source { Source }
 
 pub type Obstacle = is_source | copy_is_source | links_to_copy | cannot_copy(io.Error)
@@ -20,7 +21,7 @@ pub fn save(path: Path, copy_path: Path, contents: [u8], source: Source) -> Bool
   }
 
   claim before file_changes.save_by_writer(target, _, _) { is_target(target, path, source) }
-  claim before io.copy_file(_, target, _) { is_target(target, copy_path, source) }
+  claim before copying.copy_file(_, target) { is_target(target, copy_path, source) }
   claim before io.remove(target, _) { is_target(target, copy_path, source) }
   claim if succeeds { io.save returned _ or file_changes.save_by_writer returned _ }
   claim never uses files except [
@@ -29,7 +30,7 @@ pub fn save(path: Path, copy_path: Path, contents: [u8], source: Source) -> Bool
     file_changes.save_by_writer,
     Writer.add,
     Writer.sync,
-    io.copy_file,
+    copying.copy_file,
     io.remove,
     wait_for_turn,
   ]
@@ -53,7 +54,7 @@ pub fn save(path: Path, copy_path: Path, contents: [u8], source: Source) -> Bool
         and is_old_file_safe(path, copy_path, contents)
     }
 
-    claim before io.copy_file(_, _, _) { Writer.sync returned _ }
+    claim before copying.copy_file(_, _) { Writer.sync returned _ }
 
     // The new file comes first, so that a save that can't be written doesn't cost the earlier copy.
     draft.add(contents)
@@ -77,7 +78,7 @@ spec fn is_target(target: Path, meant: Path, source: Source) -> Bool {
 
 // True if the old file has been copied, or was found to be missing or to have the new bytes.
 spec fn is_old_file_safe(path: Path, copy_path: Path, contents: [u8]) -> Bool {
-  io.copy_file(path, copy_path) returned _
+  copying.copy_file(path, copy_path) returned _
     or io.stat(path) returned none
     or any io.read(from, _) returned bytes { identical(from, path) and bytes == contents }
 }
@@ -85,7 +86,7 @@ spec fn is_old_file_safe(path: Path, copy_path: Path, contents: [u8]) -> Bool {
 // Returns false if there's nothing to keep.
 fn keep_old_file(path: Path, copy_path: Path, contents: [u8], source: Source) -> Bool {
   claim if succeeds { is_old_file_safe(path, copy_path, contents) }
-  claim if succeeds { result == (io.copy_file returned _) }
+  claim if succeeds { result == (copying.copy_file returned _) }
 
   stat = io.stat(path) else return false
   if stat.size == contents.size and io.read(path) == contents { return false }
@@ -96,7 +97,7 @@ fn keep_old_file(path: Path, copy_path: Path, contents: [u8], source: Source) ->
 
   // A copy would go through a link, and replace a file that the user never named.
   if is_link(copy_path) { io.remove(copy_path) }
-  io.copy_file(path, copy_path)
+  copying.copy_file(path, copy_path)
   true
 }
 

@@ -26,6 +26,15 @@ cmp flag.hex work/tiles.prev.hex
 test "$(ls -A game)" = tiles.hex
 ls -l work/tiles.prev.hex | grep -q '^-rw-------'
 
+# Neither the umask nor the earlier copy has a say in a copy's permissions.
+for mode in 664 600 640; do
+  echo "$mode" > shared.hex
+  chmod "$mode" shared.hex
+  (umask 077 && printf 'save shared.hex\n' | "$PROGRAM" flag.hex > out)
+  grep -qx "$mode" shared.prev.hex
+  test -n "$(find shared.prev.hex -perm "$mode")"
+done
+
 # The disk takes this name, but not the copy's, which is five bytes longer.
 long=$(printf '%0251d' 0)
 echo old > "$long.hex"

@@ -1,0 +1,79 @@
+// Copies a file along with its permissions. io.copy_file would go by the umask, or by the file that
+// it replaces. This takes the steps of a save itself, since file_changes.with_uncommitted_file_in
+// needs a folder that can be listed.
+import file_details
+import io
+import system { Disk, FsError, OpenFile }
+import unix { FileControl, FileInfo }
+
+// The copy appears all at once, and is never more open than the original.
+pub fn copy_file(from: Path, to: Path) {
+  claim before FileInfo.open_parent(target, _) { identical(target, to) }
+  claim before OpenFile.write_at(_, _, _) { file_details.copy_permissions returned true }
+  claim before Disk.publish(_, _, _) {
+    file_details.copy_permissions returned true and OpenFile.sync returned _
+  }
+
+  claim if succeeds { Disk.publish returned :done }
+  claim never uses files except [
+    files.read,
+    FileInfo.open_parent,
+    start_draft,
+    file_details.copy_permissions,
+    OpenFile.write_at,
+    OpenFile.sync,
+    Disk.publish,
+    Disk.unlink,
+    io.sync_parent,
+  ]
+
+  original = io.open(from)
+  {
+    folder = match FileInfo.open_parent(to, :manage) {
+      :ok(opened) => opened
+      :failed(reason) => fail reason
+    }
+
+    draft = start_draft(folder, to)
+    fill_and_publish(draft, original) catch e {
+      _ = Disk.unlink(draft)
+      fail e
+    }
+
+    io.sync_parent(to)
+    draft.sync()  // In a folder that can't be listed, only this makes the name durable.
+  } catch FsError(reason) {
+    fail io.error(to, reason)
+  }
+}
+
+// Makes a hidden, private file, which inherits nothing from the one that it will replace.
+fn start_draft(folder: OpenFile, path: Path) -> OpenFile {
+  name = path.name() else fail FsError.invalid
+
+  // Such a draft would replace even a read-only file.
+  if io.stat_no_follow(path) is some(earlier) and earlier.kind is :file {
+    match FileControl.check_write_access_in(folder, name.bytes, true) {
+      :done => {}
+      :failed(reason) => fail reason
+      :unsupported => _ = io.open_to_write(path, create: false)
+    }
+  }
+
+  match Disk.draft(folder, name.bytes, :any_file, 0o600) {
+    :ok(draft) => draft
+    :failed(reason) => fail reason
+  }
+}
+
+fn fill_and_publish(draft: OpenFile, original: io.File) {
+  if not file_details.copy_permissions(original, draft) { fail FsError.denied }
+  original.fail_if_changed(() => original.read_with(chunk => draft.write_at(draft.size(), chunk)))
+  draft.sync()
+  match Disk.publish(draft, even_if_canceled: false, stays_open: true) {
+    :done => {}
+    :failed(reason) => fail reason
+    :timed_out | :canceled => fail FsError.busy
+    :malformed => fail FsError.other
+  }
+}
