@@ -271,6 +271,20 @@ fn check_refused(commands: Str, reason: Str) {
   expect all_files() == before
 }
 
+const not_utf8 = "a name has to be UTF-8, with no \u{fffd} (U+FFFD) in it"
+
+test "a script in Latin-1 doesn't save its three pictures under one name" with scenarios {
+  accents: List<u8> = [0xe9, 0xe8, 0xe0]
+  with_machine(() => {
+    before = all_files()
+    result =
+      run_command("a.hex", input: accents.flat_map(accent => concat(["save ", [accent], ".hex\n"])))
+    expect result.exit_code == 1 and not result.stdout.contains("saved")
+    expect result.stderr == "dither: \"\u{fffd}.hex\": {not_utf8}\n".repeat(3)
+    expect all_files() == before
+  })
+}
+
 test "a replaced file is kept byte for byte, with .prev before its ending" with scenarios {
   (name, copy_name) = each(
     ("out.png", "out.prev.png"),

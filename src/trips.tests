@@ -613,3 +613,31 @@ test "a refused save, or a blank line, doesn't stop a script's next save" with s
     check_run("a.hex", "save\nsave o.jpg\nsave a.hex\nsave no/o.bin\n\nsave o.bin\n", 4, expected)
   })
 }
+
+test "a name with U+FFFD in it is refused, and other accents are saved" with scenarios {
+  files = [("a.hex", "808080 404040\n".bytes)]
+  with_files(files, () => {
+    expected = """
+      2×1, gamma 1, bayer4
+      6d 49
+      error   mean  worst    bias
+      red    13.79  18.71   -4.93
+      green  13.79  18.71   -4.93
+      blue   32.00  43.00  -11.00
+      saved 2×1 to é.hex
+      2×1, gamma 1, bayer4
+      6d 49
+      error  mean  worst   bias
+      red    0.21   0.29  +0.07
+      green  0.21   0.29  +0.07
+      blue   0.00   0.00   0.00
+
+      """
+    check_run(
+      "a.hex",
+      "save \u{fffd}.hex\nsave é.hex\nload é.hex\nload \u{fffd}.hex\n",
+      2,
+      expected,
+    )
+  })
+}
