@@ -1,0 +1,75 @@
+// Saves under awkward names, however they're entered, and looks at which files that makes.
+import system
+import server/scenarios { becomes_true, main_host, start_command }
+import ./main
+
+type HighByte = Int where 0x80 <= it <= 0xff
+type Letter = Char where it is not '/' and not it.is_unsafe_to_print()
+
+// What a name is made of. Something between the keyboard and the disk might change any of these.
+type Piece = byte(HighByte) | letter(Letter) | replacement | library_escape
+type Pieces = List<Piece> where it.size <= 4
+
+fn Piece.bytes(self) -> List<u8> {
+  match self {
+    :byte(byte) => [u8(byte)]
+    :letter(letter) => concat(["{letter}"])
+    :replacement => concat(["\u{fffd}"])
+    :library_escape => concat(["\u{10fee9}"])  // In a Path, this stands for the byte e9.
+  }
+}
+
+type Way = piped | typed | pasted
+
+// Returns what the program prints.
+fn enter(line: [u8], way: Way) -> Text {
+  app = start_command(
+    "HOME=home a.hex",
+    piped_input: if way is :piped { some(line) } else { none },
+    has_terminal: true,
+  )
+  if way is not :piped {
+    expect becomes_true(1s, () => app.terminal_output().contains("dither>"))
+    app.type_bytes(
+      if way is :pasted { concat(["\u{1b}[200~", line, "\u{1b}[201~"]) } else { copy line }
+    )
+    app.type_text("\rquit\r")
+  }
+
+  expect app.wait_for_exit(5s) is not none
+  app.terminal_output()
+}
+
+fn saved_names() -> List<List<u8>> {
+  names = main_host().edit_disk((edit disk) => disk.files.keys())
+  names
+    .filter(name => name != "a.hex" and not name.starts_with("home/"))
+    .map(name => system.raw_name_bytes(name))
+}
+
+fn check_name(pieces: [Piece], way: Way) {
+  name = concat(["x", pieces.flat_map(piece => piece.bytes()), ".hex"])
+  is_allowed = name.utf8() is some(text) and not text.contains("\u{fffd}")
+  scenarios.run(main.main, autostart: false, files: [("a.hex", "808080".bytes)], () => {
+    printed = enter(concat(["save ", name]), way)
+    expect saved_names() == if is_allowed { [copy name] } else { [] }
+    expect printed.contains("saved 1×1") == is_allowed
+    expect printed.contains("dither: ") == not is_allowed
+    if is_allowed {
+      expect not enter(concat(["load ", name]), way).contains("dither: ")
+    }
+  })
+}
+
+test "a picture is saved under exactly the name that's given, or else refused" (
+  pieces: Pieces,
+  way: Way,
+) with scenarios {
+  check_name(pieces, way)
+}
+
+test "each kind of piece keeps its name or is refused, however it's entered" with scenarios {
+  piece: Piece =
+    each(:byte(0xe9), :byte(0xa9), :letter('é'), :letter('😀'), :replacement, :library_escape)
+  check_name([piece], each(Way.all))
+}
