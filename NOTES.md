@@ -16,6 +16,7 @@
 10. When a save has replaced a file with different bytes, the old bytes are all there under the `.prev` name.
 11. A script saves nothing once a line other than a `save` has been refused.
 12. A kept copy has the permissions of the file that it keeps, and is never more open than that while it's being written.
+13. When a save says "saved", the picture is under exactly the name that I gave.
 
 ## Other rules
 - A session starts with `bayer4` and a gamma of 1. Only the history is kept between sessions.
@@ -43,6 +44,7 @@
 - Saves in one folder take turns, where the folder can be locked, so a save also waits for any other program that has locked it. A save is refused if it sees that another program has changed its file in the meantime.
 - `compare` and `error` print once, and don't change what's chosen. `vs` may be left out after a name.
 - A paste is one command, so several that are pasted at once don't run one by one. A tab or a pasted line break separates a command's words as a space does. So a matrix can be pasted over several lines, but only slashes mark its rows.
+- In any command, a byte that isn't UTF-8 is read as `�` (U+FFFD), whether it's typed, pasted or piped. So only the command line can load a file with such a name.
 - In a custom matrix, commas may separate the entries, and the slashes may be left out. An entry may have a sign or leading zeros.
 - A picture that's too wide for the terminal is drawn at half size, and then if need be in strips, one below another. A comparison's two error tables go one below the other if they don't fit side by side. Headings may wrap, and so may one table on a terminal under about 40 columns.
 - A terminal with only 16 or 256 colors gets the nearest ones, which can hide the pattern. One line says that they're approximate, whether commands are typed or piped.

@@ -1,4 +1,5 @@
 // The commands that a user types.
+import system
 import unicode
 import ./formats { Format }
 import ./gamma { Gamma }
@@ -56,6 +57,7 @@ pub type InvalidCommand =
   | unknown_verb(Text)
   | unknown_matrix(Text)
   | unknown_ending(Text)
+  | not_utf8(Text)
   | bad_operands(Verb)
 
 pub InvalidCommand is Shown {
@@ -64,6 +66,7 @@ pub InvalidCommand is Shown {
       :unknown_verb(word) => "there's no command \"{word}\"; type help for a list"
       :unknown_matrix(name) => "there's no matrix \"{name}\"; type help for a list"
       :unknown_ending(name) => "\"{name}\" has to end in .bin, .png or .hex"
+      :not_utf8(name) => "\"{name}\": a name has to be UTF-8, with no \u{fffd} (U+FFFD) in it"
       :bad_operands(verb) => "usage: {verb.usage()} ({verb.summary})"
     }
   }
@@ -90,9 +93,8 @@ pub fn parse(line: Str) -> Command? {
     :matrix if operands.is_empty() => :matrix_menu
     :load | :save | :compare if operands.is_empty() => fail InvalidCommand.bad_operands(verb)
     :show | :help | :quit if not operands.is_empty() => fail InvalidCommand.bad_operands(verb)
-    :load => :load(operands)
-    :save =>
-      :save(operands, Format.of_file(operands) else fail InvalidCommand.unknown_ending(operands))
+    :load => :load(file_name(operands))
+    :save => parse_save(operands)
     :show => :show
     :matrix => :matrix(parse_matrix(operands))
     :crop if operands == "off" => :crop(none)
@@ -112,6 +114,16 @@ pub fn is_save(line: Str) -> Bool { first_word(line).0 == "save" }
 fn first_word(text: Str) -> (Str, Str) {
   word = text.words().first() else ""
   (word, text.trim().trim_prefix(word).trim())
+}
+
+// In a Path, a few private-use characters stand for bytes that aren't UTF-8, unless they're
+// escaped.
+fn file_name(typed: Str) -> Text { system.decode_file_name(typed) }
+
+fn parse_save(name: Str) -> Command {
+  // Bytes that weren't UTF-8 have all become U+FFFD, so there's no telling which name was meant.
+  if name.contains("\u{fffd}") { fail InvalidCommand.not_utf8(name) }
+  :save(file_name(name), Format.of_file(name) else fail InvalidCommand.unknown_ending(name))
 }
 
 fn is_name(text: Str) -> Bool { text.get(0) is some(first) and first.is_letter() }

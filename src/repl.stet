@@ -6,6 +6,7 @@ import terminal
 import extra/prompt
 import ./command as commands { MatrixChoice }
 import ./history { History }
+import ./keyboard { Utf8Keys }
 import ./presets { Preset }
 import ./session { Session }
 import ./view { Screen }
@@ -52,7 +53,11 @@ fn run_prompt(edit session: Session, color: ColorChoice) {
   Console.print("Type help for the commands. Up recalls an earlier one, and Ctrl-D leaves.")
 
   loop {
-    match terminal.prompt(provider => with screen_io.ScreenIo = provider { input.read() }) {
+    entered = terminal.prompt(provider => with screen_io.ScreenIo = provider {
+      with screen_io.ScreenIo = Utf8Keys {} { input.read() }
+    })
+
+    match entered {
       :text(line) => {
         history.add(line)
         match run_line(edit session, line, color) {
