@@ -19,6 +19,10 @@ fn Piece.bytes(self) -> List<u8> {
   }
 }
 
+fn with_machine(scene: fn()) {
+  scenarios.run(main.main, autostart: false, files: [("a.hex", "808080".bytes)], scene)
+}
+
 type Way = piped | typed | pasted
 
 // Returns what the program prints.
@@ -50,7 +54,7 @@ fn saved_names() -> List<List<u8>> {
 fn check_name(pieces: [Piece], way: Way) {
   name = concat(["x", pieces.flat_map(piece => piece.bytes()), ".hex"])
   is_allowed = name.utf8() is some(text) and not text.contains("\u{fffd}")
-  scenarios.run(main.main, autostart: false, files: [("a.hex", "808080".bytes)], () => {
+  with_machine(() => {
     printed = enter(concat(["save ", name]), way)
     expect saved_names() == if is_allowed { [copy name] } else { [] }
     expect printed.contains("saved 1×1") == is_allowed
@@ -72,4 +76,12 @@ test "each kind of piece keeps its name or is refused, however it's entered" wit
   piece: Piece =
     each(:byte(0xe9), :byte(0xa9), :letter('é'), :letter('😀'), :replacement, :library_escape)
   check_name([piece], each(Way.all))
+}
+
+test "two saves that are pasted together are refused, and say why" with scenarios {
+  with_machine(() => {
+    expect enter("save o.png\nsave o.bin", :pasted)
+      .contains("dither: \"o.png\\x0asave o.bin\": a name can't have a line break in it")
+    expect saved_names() == []
+  })
 }

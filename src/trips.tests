@@ -641,3 +641,31 @@ test "a name with U+FFFD in it is refused, and other accents are saved" with sce
     )
   })
 }
+
+test "a CR inside a name is refused, and one at the end of the line is harmless" with scenarios {
+  files = [("a.hex", "808080 404040\n".bytes)]
+  with_files(files, () => {
+    expected = """
+      2×1, gamma 1, bayer4
+      6d 49
+      error   mean  worst    bias
+      red    13.79  18.71   -4.93
+      green  13.79  18.71   -4.93
+      blue   32.00  43.00  -11.00
+      saved 2×1 to o.hex
+      2×1, gamma 1, bayer4
+      6d 49
+      error  mean  worst   bias
+      red    0.21   0.29  +0.07
+      green  0.21   0.29  +0.07
+      blue   0.00   0.00   0.00
+
+      """
+    check_run(
+      "a.hex",
+      "save o.png\rsave o.bin\nsave o.hex\r\nload o.hex\nload o.png\n",
+      2,
+      expected,
+    )
+  })
+}
