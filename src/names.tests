@@ -7,7 +7,7 @@ type HighByte = Int where 0x80 <= it <= 0xff
 type Letter = Char where it is not '/' and not it.is_unsafe_to_print()
 
 // What a name is made of. Something between the keyboard and the disk might change any of these.
-type Piece = byte(HighByte) | letter(Letter) | replacement | library_escape
+type Piece = byte(HighByte) | letter(Letter) | replacement | library_escape | lf | cr
 type Pieces = List<Piece> where it.size <= 4
 
 fn Piece.bytes(self) -> List<u8> {
@@ -16,6 +16,8 @@ fn Piece.bytes(self) -> List<u8> {
     :letter(letter) => concat(["{letter}"])
     :replacement => concat(["\u{fffd}"])
     :library_escape => concat(["\u{10fee9}"])  // In a Path, this stands for the byte e9.
+    :lf => ['\n']
+    :cr => ['\r']
   }
 }
 
@@ -53,7 +55,7 @@ fn saved_names() -> List<List<u8>> {
 
 fn check_name(pieces: [Piece], way: Way) {
   name = concat(["x", pieces.flat_map(piece => piece.bytes()), ".hex"])
-  is_allowed = name.utf8() is some(text) and not text.contains("\u{fffd}")
+  is_allowed = name.utf8() is some(text) and not text.chars.any(c => c is '\u{fffd}' | '\n' | '\r')
   with_machine(() => {
     printed = enter(concat(["save ", name]), way)
     expect saved_names() == if is_allowed { [copy name] } else { [] }
@@ -73,8 +75,16 @@ test "a picture is saved under exactly the name that's given, or else refused" (
 }
 
 test "each kind of piece keeps its name or is refused, however it's entered" with scenarios {
-  piece: Piece =
-    each(:byte(0xe9), :byte(0xa9), :letter('é'), :letter('😀'), :replacement, :library_escape)
+  piece: Piece = each(
+    :byte(0xe9),
+    :byte(0xa9),
+    :letter('é'),
+    :letter('😀'),
+    :replacement,
+    :library_escape,
+    :lf,
+    :cr,
+  )
   check_name([piece], each(Way.all))
 }
 
@@ -83,5 +93,13 @@ test "two saves that are pasted together are refused, and say why" with scenario
     expect enter("save o.png\nsave o.bin", :pasted)
       .contains("dither: \"o.png\\x0asave o.bin\": a name can't have a line break in it")
     expect saved_names() == []
+  })
+}
+
+test "a line break before or after the name is harmless" with scenarios {
+  line = each("save o.bin\n", "save o.bin\r", "save o.bin \r\n\r\n", "\nsave\ro.bin")
+  with_machine(() => {
+    expect enter(line, :pasted).contains("saved 1×1 to o.bin")
+    expect saved_names() == ["o.bin".bytes]
   })
 }
