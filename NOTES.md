@@ -43,7 +43,7 @@
 - A copy's permissions are the old file's read, write and execute bits, its group and its access list, and its owner if I may give files away. Where the copy can't have that group, the save is refused, unless the group has just the rights that everyone has.
 - Saves in one folder take turns, where the folder can be locked, so a save also waits for any other program that has locked it. A save is refused if it sees that another program has changed its file in the meantime.
 - `compare` and `error` print once, and don't change what's chosen. `vs` may be left out after a name.
-- A paste is one command, so several that are pasted at once don't run one by one. A tab or a pasted line break separates a command's words as a space does. So a matrix can be pasted over several lines, but only slashes mark its rows.
+- A paste is one command, so several that are pasted at once don't run one by one. A pasted line break, or a pasted or piped tab, separates a command's words as a space does, except inside a file's name. So a matrix can be pasted over several lines, but only slashes mark its rows. A Tab that's typed at the prompt is dropped, as is any other control character that isn't an editing key.
 - In any command, a byte that isn't UTF-8 is read as `�` (U+FFFD), whether it's typed, pasted or piped. So only the command line can load a file with such a name.
 - In a custom matrix, commas may separate the entries, and the slashes may be left out. An entry may have a sign or leading zeros.
 - A picture that's too wide for the terminal is drawn at half size, and then if need be in strips, one below another. A comparison's two error tables go one below the other if they don't fit side by side. Headings may wrap, and so may one table on a terminal under about 40 columns.

@@ -58,6 +58,7 @@ pub type InvalidCommand =
   | unknown_matrix(Text)
   | unknown_ending(Text)
   | not_utf8(Text)
+  | line_break(Text)
   | bad_operands(Verb)
 
 pub InvalidCommand is Shown {
@@ -67,6 +68,8 @@ pub InvalidCommand is Shown {
       :unknown_matrix(name) => "there's no matrix \"{name}\"; type help for a list"
       :unknown_ending(name) => "\"{name}\" has to end in .bin, .png or .hex"
       :not_utf8(name) => "\"{name}\": a name has to be UTF-8, with no \u{fffd} (U+FFFD) in it"
+      :line_break(name) =>
+        "\"{name}\": a name can't have a line break in it; enter one command at a time"
       :bad_operands(verb) => "usage: {verb.usage()} ({verb.summary})"
     }
   }
@@ -121,6 +124,8 @@ fn first_word(text: Str) -> (Str, Str) {
 fn file_name(typed: Str) -> Text { system.decode_file_name(typed) }
 
 fn parse_save(name: Str) -> Command {
+  if name.has('\n') or name.has('\r') { fail InvalidCommand.line_break(name) }
+
   // Bytes that weren't UTF-8 have all become U+FFFD, so there's no telling which name was meant.
   if name.contains("\u{fffd}") { fail InvalidCommand.not_utf8(name) }
   :save(file_name(name), Format.of_file(name) else fail InvalidCommand.unknown_ending(name))
