@@ -566,6 +566,39 @@ test "a save through a link to its own copy is refused" with scenarios {
   })
 }
 
+// Returns none if there's no symbolic link under the name.
+fn link_at(name: Str) -> List<u8>? {
+  main_host().run_function(() => some(file_details.link_target("./{name}")) catch _ { none })
+}
+
+test "a save whose copy doesn't fit leaves a link under the copy's name" with scenarios {
+  with_machine(() => {
+    write_file("old.bin", "old".repeat(1000))
+    on_disk(() => file_details.make_symlink("art.bin", "old.prev.bin"))
+    main_host().edit_disk((edit disk) => disk.max_file_size = 1000)
+    check_refused(
+      "load a.hex\nsave old.bin",
+      "can't keep the old file as \"old.prev.bin\": it's too large",
+    )
+    expect link_at("old.prev.bin") == "art.bin".bytes
+  })
+}
+
+test "a link under the copy's name makes way if the saved name doesn't lead through it"
+    with scenarios {
+  target: Path = each("old.bin", "out.prev.bin")
+  with_machine(() => {
+    on_disk(() => {
+      file_details.make_symlink("old.bin", "out.bin")
+      file_details.make_symlink(target, "out.prev.bin")
+    })
+
+    _ = output("load a.hex\nsave out.bin")
+    expect read_file_bytes("old.bin") == flag_bytes and read_file("out.prev.bin") == "old"
+    expect link_at("out.prev.bin") is none
+  })
+}
+
 test "what another program saves while the copy is being made isn't lost" with scenarios {
   operation = each(1..=80)
   with_machine(() => {
