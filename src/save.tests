@@ -599,6 +599,71 @@ test "a link under the copy's name makes way if the saved name doesn't lead thro
   })
 }
 
+// What may be under a name. A hard link is to old.bin.
+type Occupant = nothing | file | hard_link | link(Text)
+
+fn occupy(name: Str, occupant: Occupant) {
+  on_disk(() => match occupant {
+    :nothing => {}
+    :file => io.save("./{name}", name.repeat(100))
+    :hard_link => file_details.make_hard_link("old.bin", "./{name}")
+    :link(target) => file_details.make_symlink_below(io.Folder.open_to_edit("."), name, target)
+  })
+}
+
+// Returns what a program that opens the name would read.
+fn opened(name: Str) -> List<u8>? {
+  main_host().run_function(() => some(io.read("./{name}")) catch _ { none })
+}
+
+test "among any links, a save keeps the old file, or else changes nothing" with scenarios {
+  saved: Occupant =
+    each(:file, :link("old.bin"), :link("z.bin"), :link("out.prev.bin"), :link("z.bin/old.bin"))
+  earlier: Occupant = each(
+    :nothing,
+    :file,
+    :hard_link,
+    :link("old.bin"),
+    :link("z.bin"),
+    :link("out.bin"),
+    :link("out.prev.bin"),
+    :link("sub"),
+  )
+  third: Occupant = each(:file, :link("old.bin"), :link("out.prev.bin"))
+  has_room = each(true, false)
+  names = ["out.bin", "z.bin", "out.prev.bin"]
+  with_machine(() => {
+    for name in ["old.bin", "sub/old.bin"] { write_file(name, name.repeat(100)) }
+    for at, occupant in [saved, third, earlier] { occupy(names[at], occupant) }
+    (files, links) = (all_files(), names.map(link_at))
+    old_bytes = opened("out.bin") else return
+
+    // The saved name leads through the copy's exactly if it's dead without it.
+    if earlier is not :nothing { on_disk(() => io.rename("out.prev.bin", "aside")) }
+    needs_copy_name = opened("out.bin") is none
+    if earlier is not :nothing { on_disk(() => io.rename("aside", "out.prev.bin")) }
+
+    if not has_room {
+      main_host().edit_disk((edit disk) => disk.max_file_size = 100)
+    }
+
+    result = run_command("a.hex", input: "save out.bin")
+    expect result.stderr.contains("links to it") == needs_copy_name
+    if needs_copy_name or not has_room {
+      expect result.exit_code == 1 and all_files() == files and names.map(link_at) == links
+    } else {
+      expect result.exit_code == 0 and opened("out.bin") == flag_bytes
+      expect opened("out.prev.bin") == old_bytes
+        and names.map(link_at) == [links[0], links[1], none]
+      for name, contents in files {
+        if name != "out.prev.bin" and contents != old_bytes {
+          expect read_file_bytes(name) == contents
+        }
+      }
+    }
+  })
+}
+
 test "what another program saves while the copy is being made isn't lost" with scenarios {
   operation = each(1..=80)
   with_machine(() => {
