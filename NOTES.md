@@ -37,8 +37,8 @@
 - `save` refuses the frame's own file by any spelling or link. That's the file that was read, even if it's been moved, and whatever is now under the name that was loaded or at the place where that name led. A name with no file under it is free, and so is the last frame's once another is loaded. The file stays open until then.
 - `save` writes a new file and renames it over the old one, and is refused where it can't rename. So it's refused even for a writable file in a folder that can't be written, and for a named pipe. It writes through a symbolic link, and another hard link keeps the old bytes.
 - `save` keeps an ordinary file that it replaces with different bytes, under the name as typed with `.prev` before its ending. That replaces any earlier copy, which otherwise stays.
-- If the copy can't be made, the save is refused with a reason that names it. That's so if the old file can't be read, or if the copy's name has a folder, a pipe, a read-only file or the frame's own file. It's also so if the name that's saved is a symbolic link to the file under the copy's name.
-- A symbolic link under the copy's name is removed to make way, and the file that it led to is left alone.
+- If the copy can't be made, the save is refused with a reason that names it. That's so if the old file can't be read, or if the copy's name has a folder, a pipe, a read-only file or the frame's own file. It's also so if the name that's saved leads to or through the copy's name, by any symbolic link on the way. Reaching the same file by another name is no obstacle.
+- The finished copy takes the place of a symbolic link under its name, even one that leads nowhere or to itself, and nothing is written through it. Until then the link stays. One that leads to the frame's own file refuses the save.
 - The copy is made once the new file is ready, and before the rename. So an earlier copy outlives a refused save, unless that's stopped between the two, as by a kill, a failing disk or another program's change to the file. The file itself isn't replaced then.
 - A copy's permissions are the old file's read, write and execute bits, its group and its access list, and its owner if I may give files away. Where the copy can't have that group, the save is refused, unless the group has just the rights that everyone has.
 - Saves in one folder take turns, where the folder can be locked, so a save also waits for any other program that has locked it. A save is refused if it sees that another program has changed its file in the meantime.

@@ -6,7 +6,8 @@ import io
 import system { Disk, FsError, OpenFile }
 import unix { FileControl, FileInfo }
 
-// The copy appears all at once, and is never more open than the original.
+// The copy appears all at once, and is never more open than the original. It takes the place of a
+// symbolic link at `to`, and leaves the file that this led to alone.
 pub fn copy_file(from: Path, to: Path) {
   claim before FileInfo.open_parent(target, _) { identical(target, to) }
   claim before OpenFile.write_at(_, _, _) { file_details.copy_permissions returned true }
@@ -60,7 +61,7 @@ fn start_draft(folder: OpenFile, path: Path) -> OpenFile {
     }
   }
 
-  match Disk.draft(folder, name.bytes, :any_file, 0o600) {
+  match Disk.draft(folder, name.bytes, :anything, 0o600) {
     :ok(draft) => draft
     :failed(reason) => fail reason
   }

@@ -530,9 +530,13 @@ test "a link to a device or to nothing has no file to keep" with scenarios {
 }
 
 test "the copy takes the place of a link, and not of the file that it leads to" with scenarios {
-  target: Path = each("art.bin", "old.bin", "missing.bin", "/dev/null")
+  target: Path = each("art.bin", "old.bin", "missing.bin", "/dev/null", "shut/art.bin")
   with_machine(() => {
-    on_disk(() => file_details.make_symlink(target, "old.prev.bin"))
+    on_disk(() => {
+      file_details.make_folder("shut", 0)
+      file_details.make_symlink(target, "old.prev.bin")
+    })
+
     _ = output("load a.hex\nsave old.bin")
     expect read_file_bytes("old.bin") == flag_bytes and read_file("old.prev.bin") == "old"
     expect read_file("art.bin") == flag and read_file("missing.bin") is none
@@ -562,6 +566,30 @@ test "a save through a link to its own copy is refused" with scenarios {
     check_refused(
       "load a.hex\nsave out.bin",
       "can't keep the old file as \"out.prev.bin\": \"out.bin\" links to it",
+    )
+  })
+}
+
+test "a name that leads through its copy's is refused, however that's spelled" with scenarios {
+  target: Path = each("/here/out.prev.bin", "sub/../out.prev.bin", "OUT.PREV.BIN")
+  with_machine(() => {
+    main_host().edit_disk((edit disk) => disk.ignores_case = true)
+    on_disk(() => {
+      io.make_folders("sub")
+      io.save("out.prev.bin", "old")
+      file_details.make_symlink(target, "out.bin")
+      file_details.make_symlink("sub", "old.prev.bin")
+    })
+
+    check_refused(
+      "load a.hex\nsave out.bin",
+      "can't keep the old file as \"out.prev.bin\": \"out.bin\" links to it",
+    )
+
+    name = "old.prev.bin/../old"
+    check_refused(
+      "load a.hex\nsave {name}.bin",
+      "can't keep the old file as \"{name}.prev.bin\": \"{name}.bin\" links to it",
     )
   })
 }

@@ -3,6 +3,7 @@ import file_changes { Writer }
 import file_details
 import io
 import ./copying
+import ./links
 import ./source { Source }
 
 pub type Obstacle = is_source | copy_is_source | links_to_copy | cannot_copy(io.Error)
@@ -22,7 +23,6 @@ pub fn save(path: Path, copy_path: Path, contents: [u8], source: Source) -> Bool
 
   claim before file_changes.save_by_writer(target, _, _) { is_target(target, path, source) }
   claim before copying.copy_file(_, target) { is_target(target, copy_path, source) }
-  claim before io.remove(target, _) { is_target(target, copy_path, source) }
   claim if succeeds { io.save returned _ or file_changes.save_by_writer returned _ }
   claim never uses files except [
     files.read,
@@ -31,7 +31,6 @@ pub fn save(path: Path, copy_path: Path, contents: [u8], source: Source) -> Bool
     Writer.add,
     Writer.sync,
     copying.copy_file,
-    io.remove,
     wait_for_turn,
   ]
 
@@ -92,16 +91,12 @@ fn keep_old_file(path: Path, copy_path: Path, contents: [u8], source: Source) ->
   if stat.size == contents.size and io.read(path) == contents { return false }
   if source.is_at(copy_path) { fail Obstacle.copy_is_source }
 
-  // The new file would land on the copy. A hard link is no danger, since a rename parts the two.
-  if is_link(path) and io.is_same_file(path, copy_path) { fail Obstacle.links_to_copy }
+  // The new file would land on the copy, or else be cut off from its name.
+  if links.leads_through(path, copy_path) { fail Obstacle.links_to_copy }
 
-  // A copy would go through a link, and replace a file that the user never named.
-  if is_link(copy_path) { io.remove(copy_path) }
   copying.copy_file(path, copy_path)
   true
 }
-
-fn is_link(path: Path) -> Bool { io.stat_no_follow(path) is some(stat) and stat.kind is :link }
 
 // Keeps other sessions' saves out of the file's folder until the result is dropped. A folder may
 // take files and yet have no lock to give, so it's left to the save to find any fault with it.

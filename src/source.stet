@@ -24,7 +24,9 @@ pub fn read(path: Path) -> (Source, List<u8>) {
 }
 
 pub fn Source.is_at(self, other: Path) -> Bool {
-  found = io.stat(other) else return false
+  // A link that can't be followed, such as one to itself, leads to no file.
+  found =
+    (io.stat(other) catch io.Error { reason: :invalid | :denied, .. } { none }) else return false
   (@file is some(file) and file.stat().is_same_file(found))
     or io.is_same_file(@path, other)
     or (@real_path is some(real_path) and io.is_same_file(real_path, other))

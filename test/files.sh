@@ -35,6 +35,28 @@ for mode in 664 600 640; do
   test -n "$(find shared.prev.hex -perm "$mode")"
 done
 
+# A link under the copy's name outlasts a copy that doesn't fit.
+head -c 100000 /dev/zero > big.bin
+ln -s other.bin big.prev.bin
+printf 'save big.bin\n' |
+  (trap '' XFSZ && ulimit -f 10 && "$PROGRAM" flag.hex > out 2> refusals) || test $? -eq 1
+grep -q big.prev.bin refusals
+test "$(readlink big.prev.bin)" = other.bin
+test "$(wc -c < big.bin)" -eq 100000
+test -z "$(find . -name '.big*')"
+
+# It makes way if it leads to the same file as the saved name, or to itself.
+ln -s twin.hex one.hex
+for target in twin.hex one.prev.hex; do
+  echo "$target" > twin.hex
+  ln -s "$target" one.prev.hex
+  printf 'save one.hex\n' | "$PROGRAM" flag.hex > out
+  cmp flag.hex twin.hex
+  test ! -L one.prev.hex
+  grep -qx "$target" one.prev.hex
+  rm one.prev.hex
+done
+
 # The disk takes this name, but not the copy's, which is five bytes longer.
 long=$(printf '%0251d' 0)
 echo old > "$long.hex"
