@@ -165,6 +165,14 @@ test "a terminal that can't edit a line still takes commands" with scenarios {
   })
 }
 
+test "the greeting doesn't offer Up on a terminal that can't edit a line" with scenarios {
+  with_machine(() => {
+    app = start_command("HOME=home TERM=dumb", has_terminal: true)
+    press(app, "", "Type help for the commands.")
+    expect not screen(app).contains("Up")
+  })
+}
+
 test "the menu starts at the chosen matrix, and Enter picks one" with scenarios {
   with_machine(() => {
     app = start()
