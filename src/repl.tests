@@ -173,6 +173,23 @@ test "the greeting doesn't offer Up on a terminal that can't edit a line" with s
   })
 }
 
+test "the greeting offers Up exactly where it recalls a command" with scenarios {
+  terminal_kind = each("TERM=xterm", "TERM=vt100", "TERM=dumb", "TERM=", "NO_COLOR=1")
+  has_piped_output = each(false, true)
+  with_machine(() => {
+    write_file(history_file, "gamma 2\n")
+    app = start_command(
+      "HOME=home {terminal_kind}",
+      has_piped_output: has_piped_output,
+      has_terminal: true,
+    )
+    app.type_text("{up}\rquit\r")
+    expect app.wait_for_exit(5s) is not none
+    expect app.stdout().count("Type help") == 1
+    expect app.stdout().contains("Up recalls") == app.stdout().contains("gamma 2, bayer4")
+  })
+}
+
 test "the menu starts at the chosen matrix, and Enter picks one" with scenarios {
   with_machine(() => {
     app = start()
