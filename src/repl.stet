@@ -50,7 +50,7 @@ fn run_prompt(edit session: Session, color: ColorChoice) {
 
   var history = History()
   var input = prompt.Input.new("dither> ", history.load())
-  Console.print("Type help for the commands. Up recalls an earlier one, and Ctrl-D leaves.")
+  Console.print(greeting(can_edit_lines()))
 
   loop {
     entered = terminal.prompt(provider => with screen_io.ScreenIo = provider {
@@ -70,6 +70,15 @@ fn run_prompt(edit session: Session, color: ColorChoice) {
       :eof => return
     }
   }
+}
+
+fn can_edit_lines() -> Bool {
+  terminal.prompt(_ => true) catch terminal.NoTerminal(_) { false }
+}
+
+table greeting(can_recall: Bool) -> Str {
+  true  => "Type help for the commands. Up recalls an earlier one, and Ctrl-D leaves."
+  false => "Type help for the commands. Ctrl-D leaves."
 }
 
 // For a custom matrix, this starts the next command for the user to finish, so that it's edited and
