@@ -1,7 +1,7 @@
 # Notes
 
 ## Open questions about the spec
-- **What should `save out.png` do while the frame is `out.prev.png`?** That's the natural way to bring an old version back, but the copy would replace the frame's own file. Rules 8 and 10 can't both hold then, so the save is refused as one whose copy can't be made. Saving under another name works.
+None.
 
 ## Rules that must always hold
 1. My custom matrix is accepted exactly when it's n×n and has each of 0 to n²−1 once, so its thresholds average to half a step.
@@ -34,10 +34,12 @@
 - Small slips in a PNG count as damage, though a paint program may overlook them: a bad checksum on a comment, a palette or transparency after the pixels, and a `tRNS` chunk beside an alpha channel. What no pixel needs is ignored: bytes after the last chunk, and a palette or entries that go unused.
 - Loading a frame clears the crop, and keeps the matrix and the gamma. The rest of the line is the file's name, with no quotes and no `~`.
 - `save` writes the crop as `show` would draw it, as `.bin`, `.png` or `.hex`, and changes nothing in the session. Its name is read as for `load`, and is printed as typed, but with any control characters escaped. The limit on a PNG's pixels counts just the crop.
-- `save` refuses the frame's own file by any spelling or link. That's the file that was read, even if it's been moved, and whatever is now under the name that was loaded or at the place where that name led. A name with no file under it is free, and so is the last frame's once another is loaded. The file stays open until then.
+- `save` refuses the frame's own file by any spelling or link. That's the file that was read, even if it's been moved, and whatever is now under the name that was loaded or at the place where that name led. A name with no file under it is free, and so is the last frame's once another is loaded. The file stays open until then. While the frame's folder can't be reached, no existing file can be saved over.
 - `save` writes a new file and renames it over the old one, and is refused where it can't rename. So it's refused even for a writable file in a folder that can't be written, and for a named pipe. It writes through a symbolic link, and another hard link keeps the old bytes.
-- `save` keeps an ordinary file that it replaces with different bytes, under the name as typed with `.prev` before its ending. That replaces any earlier copy, which otherwise stays.
-- If the copy can't be made, the save is refused with a reason that names it. That's so if the old file can't be read, or if the copy's name has a folder, a pipe, a read-only file or the frame's own file. It's also so if the name that's saved leads to or through the copy's name, by any symbolic link on the way. Reaching the same file by another name is no obstacle.
+- Even my own file is refused if I'm not in its group, unless that group has just the rights that everyone has. So 664 and 640 are refused, and 644 is saved and gets my group. The reason blames the folder, and an extra line before it names the group.
+- `save` keeps an ordinary file that it replaces with different bytes, under the name as typed with `.prev` before its ending. That replaces any earlier copy, even a file that I gave that name myself, which otherwise stays.
+- `save out.png` is refused when its copy would replace the frame's own file, as after `load out.prev.png`. Saving under another name works.
+- If the copy can't be made, the save is refused with a reason that names it. That's so if the old file can't be read, or if the copy's name has a folder, a pipe or a read-only file. It's also so if the name that's saved leads to or through the copy's name, by any symbolic link on the way. Reaching the same file by another name is no obstacle.
 - The finished copy takes the place of a symbolic link under its name, even one that leads nowhere or to itself, and nothing is written through it. Until then the link stays. One that leads to the frame's own file refuses the save.
 - The copy is made once the new file is ready, and before the rename. So an earlier copy outlives a refused save, unless that's stopped between the two, as by a kill, a failing disk or another program's change to the file. The file itself isn't replaced then.
 - A copy's permissions are the old file's read, write and execute bits, its group and its access list, and its owner if I may give files away. Where the copy can't have that group, the save is refused, unless the group has just the rights that everyone has.
@@ -49,6 +51,7 @@
 - A picture that's too wide for the terminal is drawn at half size, and then if need be in strips, one below another. A comparison's two error tables go one below the other if they don't fit side by side. Headings may wrap, and so may one table on a terminal under about 40 columns.
 - A terminal with only 16 or 256 colors gets the nearest ones, which can hide the pattern. One line says that they're approximate, whether commands are typed or piped.
 - Lines typed at the prompt go in the history, even refused ones. Piped commands don't, and nor do those on a terminal that can't edit a line.
+- Ctrl-C cancels the line at the prompt, but ends the session while a command is running.
 - One failure to read or save the history, even another program holding the file for 2 seconds, stops it for the session. There's one warning, and the session goes on. It isn't saved if the file is a link out of its folder, and it's never trimmed.
 - A script is any run whose commands come from a pipe or a file, and a `save` is any line whose first word is `save`. Once a script has stopped saving, that's the reason that each `save` gets, whatever else is wrong with it.
 - A refused command prints its reason on standard error, as one line with any control characters escaped, and the next one still runs. Without the prompt, the exit code is then 1. It's 2 for a bad option, or if the frame on the command line can't be loaded.
