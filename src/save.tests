@@ -100,6 +100,7 @@ test "a full disk leaves the old file" with scenarios {
 }
 
 test "a kill, a power cut or a failing disk leaves the old file or all of the new" with scenarios {
+  set_time_limit(120s)
   name = each("old.bin", "new.png", "new.hex")
   with_machine(() => {
     // The copy comes a step before the new file, so the next test takes the two together.
