@@ -19,14 +19,14 @@ pub proof fn keeps_its_average(
   require frame.width == across * matrix.side, frame.height == down * matrix.side
   require every pixel in frame.cells { pixel.intensity(channel) == intensity }
 
-  claim total_level(rows_of(dither(frame, matrix)), channel)
+  claim total_level(byte_rows(dither(frame, matrix)), channel)
     == across * down * rounded_total(intensity, channel, matrix.entries.size)
 
   spec tile =
     matrix.entries.map(entry => exact_level(intensity, channel, entry, matrix.entries.size))
   tile_total(matrix, channel, intensity)
   flat_levels(frame, matrix, channel, intensity)
-  tiled_total(rows_of(dither(frame, matrix)), channel, tile, matrix.side, across, down)
+  tiled_total(byte_rows(dither(frame, matrix)), channel, tile, matrix.side, across, down)
 }
 
 // A flat field of any size, even one that cuts through tiles, moves by less than a step on average.
@@ -35,10 +35,10 @@ pub proof fn stays_within_a_step(frame: Frame, matrix: Matrix, channel: Channel,
 
   spec count = frame.width * frame.height
   claim (
-    255 * total_level(rows_of(dither(frame, matrix)), channel) - count * intensity * channel.top
+    255 * total_level(byte_rows(dither(frame, matrix)), channel) - count * intensity * channel.top
   ).abs() < 255 * count
 
-  spec rows = rows_of(dither(frame, matrix))
+  spec rows = byte_rows(dither(frame, matrix))
   flat_levels(frame, matrix, channel, intensity)
   spec low = intensity * channel.top - 254
   spec high = intensity * channel.top + 254
@@ -54,7 +54,7 @@ pub proof fn stays_within_a_step(frame: Frame, matrix: Matrix, channel: Channel,
 proof fn flat_levels(frame: Frame, matrix: Matrix, channel: Channel, intensity: u8) {
   require every pixel in frame.cells { pixel.intensity(channel) == intensity }
 
-  spec rows = rows_of(dither(frame, matrix))
+  spec rows = byte_rows(dither(frame, matrix))
   claim every y in 0..frame.height, x in 0..frame.width {
     is_flat_level(unpack(rows[y][x]).level(channel), matrix, x, y, channel, intensity)
   } by {
@@ -97,7 +97,7 @@ proof fn scaled_sum_bounds(terms: [Int], low: Int, high: Int) {
   if terms.size > 0 { scaled_sum_bounds(terms[..terms.size - 1], low, high) }
 }
 
-spec fn rows_of(bytes: Grid<u8>) -> [List<u8>] {
+spec fn byte_rows(bytes: Grid<u8>) -> [List<u8>] {
   claim result.size == bytes.height and every row in result { row.size == bytes.width }
   claim every y in 0..bytes.height, x in 0..bytes.width { result[y][x] == bytes.at(x, y) }
 

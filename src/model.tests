@@ -3,7 +3,7 @@
 import random
 import extra/tui
 import server/scenarios { read_file_bytes, run_command, start_command }
-import ./main
+import ./machine { with_files }
 
 type Side = Int where 1 <= it <= 5
 type Coordinate = Int where 0 <= it < 6
@@ -480,8 +480,7 @@ fn check_session(
   for step in steps { model.enter(step) }
 
   texts = pictures.map(hex_file)
-  files = [("0", texts[0].bytes), ("1", texts[texts.size - 1].bytes), ("bad", "ff".bytes)]
-  scenarios.run(main.main, autostart: false, files: files, () => {
+  with_files([("0", texts[0]), ("1", texts[texts.size - 1]), ("bad", "ff")], () => {
     commands = steps.map(step => step.typed()).join("\n")
     app = start_command(
       "HOME=home TERM=dumb --color {if output.has_color { "on" } else { "off" }}",

@@ -1,7 +1,9 @@
 // Saves under awkward names, however they're entered, and looks at which files that makes.
 import system
-import server/scenarios { becomes_true, main_host, start_command }
-import ./main
+import server/scenarios { becomes_true, start_command }
+import ./machine { all_files, with_files }
+
+const pixel_file: [(Str, Str)] = [("a.hex", "808080")]
 
 type HighByte = Int where 0x80 <= it <= 0xff
 type Letter = Char where it is not '/' and not it.is_unsafe_to_print()
@@ -19,10 +21,6 @@ fn Piece.bytes(self) -> List<u8> {
     :lf => ['\n']
     :cr => ['\r']
   }
-}
-
-fn with_machine(scene: fn()) {
-  scenarios.run(main.main, autostart: false, files: [("a.hex", "808080".bytes)], scene)
 }
 
 type Way = piped | typed | pasted
@@ -47,8 +45,8 @@ fn enter(line: [u8], way: Way) -> Text {
 }
 
 fn saved_names() -> List<List<u8>> {
-  names = main_host().edit_disk((edit disk) => disk.files.keys())
-  names
+  all_files()
+    .keys()
     .filter(name => name != "a.hex" and not name.starts_with("home/"))
     .map(name => system.raw_name_bytes(name))
 }
@@ -56,7 +54,7 @@ fn saved_names() -> List<List<u8>> {
 fn check_name(pieces: [Piece], way: Way) {
   name = concat(["x", pieces.flat_map(piece => piece.bytes()), ".hex"])
   is_allowed = name.utf8() is some(text) and not text.chars.any(c => c is '\u{fffd}' | '\n' | '\r')
-  with_machine(() => {
+  with_files(pixel_file, () => {
     printed = enter(concat(["save ", name]), way)
     expect saved_names() == if is_allowed { [copy name] } else { [] }
     expect printed.contains("saved 1×1") == is_allowed
@@ -89,7 +87,7 @@ test "each kind of piece keeps its name or is refused, however it's entered" wit
 }
 
 test "two saves that are pasted together are refused, and say why" with scenarios {
-  with_machine(() => {
+  with_files(pixel_file, () => {
     expect enter("save o.png\nsave o.bin", :pasted)
       .contains("dither: \"o.png\\x0asave o.bin\": a name can't have a line break in it")
     expect saved_names() == []
@@ -98,7 +96,7 @@ test "two saves that are pasted together are refused, and say why" with scenario
 
 test "a line break before or after the name is harmless" with scenarios {
   line = each("save o.bin\n", "save o.bin\r", "save o.bin \r\n\r\n", "\nsave\ro.bin")
-  with_machine(() => {
+  with_files(pixel_file, () => {
     expect enter(line, :pasted).contains("saved 1×1 to o.bin")
     expect saved_names() == ["o.bin".bytes]
   })

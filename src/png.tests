@@ -1,37 +1,35 @@
 import random
 import ./frame as frames
-import ./grid_rows
+import ./grid_rows { rows_of }
 import ./png_writer as writer { chunk, header, pixel_data }
 
 // Returns the rows of the PNG with these chunks.
-fn loaded(chunks: [List<u8>]) -> List<List<Pixel>> {
-  grid_rows.rows_of(decode(writer.file(chunks)))
-}
+fn loaded(chunks: [List<u8>]) -> List<List<Pixel>> { rows_of(decode(writer.file(chunks))) }
 
-fn rows_of(hex: Str) -> List<List<Pixel>> { grid_rows.rows_of(frames.parse(hex)) }
+fn hex_rows(hex: Str) -> List<List<Pixel>> { rows_of(frames.parse(hex)) }
 
 test "gray of fewer bits is scaled so that its top value is 255" {
-  expect loaded([header(2, 1, 1, 0), pixel_data([0, 0b01_000000])]) == rows_of("000000 ffffff")
-  expect loaded([header(2, 1, 2, 0), pixel_data([0, 0b01_11_0000])]) == rows_of("555555 ffffff")
-  expect loaded([header(2, 1, 4, 0), pixel_data([0, 0x7f])]) == rows_of("777777 ffffff")
+  expect loaded([header(2, 1, 1, 0), pixel_data([0, 0b01_000000])]) == hex_rows("000000 ffffff")
+  expect loaded([header(2, 1, 2, 0), pixel_data([0, 0b01_11_0000])]) == hex_rows("555555 ffffff")
+  expect loaded([header(2, 1, 4, 0), pixel_data([0, 0x7f])]) == hex_rows("777777 ffffff")
 }
 
 test "ff8000 at alpha 128 is 804000" {
-  expect loaded([header(1, 1, 8, 6), pixel_data([0, 0xff, 0x80, 0, 128])]) == rows_of("804000")
+  expect loaded([header(1, 1, 8, 6), pixel_data([0, 0xff, 0x80, 0, 128])]) == hex_rows("804000")
   indexed = [header(2, 1, 8, 3), chunk("PLTE", [0xff, 0x80, 0, 1, 2, 3]), chunk("tRNS", [128])]
-  expect loaded(indexed + [pixel_data([0, 0, 1])]) == rows_of("804000 010203")
+  expect loaded(indexed + [pixel_data([0, 0, 1])]) == hex_rows("804000 010203")
 }
 
 test "a transparent gray is matched before it's scaled, by its low bits" {
   clear = each(chunk("tRNS", [0, 1]), chunk("tRNS", [0xff, 0xfd]))
   expect loaded([header(2, 1, 2, 0), clear, pixel_data([0, 0b01_10_0000])])
-    == rows_of("000000 aaaaaa")
+    == hex_rows("000000 aaaaaa")
 }
 
 test "a transparent color has to match in every channel" {
   clear = chunk("tRNS", [0, 1, 0, 2, 0, 3])
   expect loaded([header(4, 1, 8, 2), clear, pixel_data([0, 1, 2, 3, 9, 2, 3, 1, 9, 3, 1, 2, 9])])
-    == rows_of("000000 090203 010903 010209")
+    == hex_rows("000000 090203 010903 010209")
 }
 
 test "a gamma, a profile, a comment and bytes after the end are ignored" {
@@ -112,7 +110,7 @@ fn Painting.chunks(self, edit rng: random.Rng) -> List<List<u8>> {
   ]
 }
 
-// What the ticket says a pixel becomes, in floating point.
+// The pixel's color laid over black, worked out in floating point.
 fn Painting.expected(self, samples: [Int]) -> Pixel {
   color = match @form.code {
     0 | 4 => List.filled(3, samples[0])

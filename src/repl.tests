@@ -2,21 +2,18 @@
 import file_details
 import extra/tui
 import server/scenarios {
-  HostProcess, becomes_true, main_host, power_loss, read_file, run_command, set_disk_fault,
-  start_command, write_file,
+  HostProcess, becomes_true, power_loss, read_file, run_command, set_disk_fault, start_command,
+  write_file,
 }
-import ./main
+import ./machine { on_disk, with_files }
 
+const gray_file: [(Str, Str)] = [("gray.hex", "808080 808080")]
 const history_file = "home/.local/state/dither/history"
 const up = "\u{1b}[A"
 const down = "\u{1b}[B"
 const ctrl_c = "\u{3}"
 const ctrl_d = "\u{4}"
 const ctrl_r = "\u{12}"
-
-fn with_machine(scene: fn()) {
-  scenarios.run(main.main, autostart: false, files: [("gray.hex", "808080 808080".bytes)], scene)
-}
 
 fn screen(app: HostProcess) -> Text {
   var pane = tui.Pane.new(80, 24, 0)
@@ -42,7 +39,7 @@ fn leave(app: HostProcess) {
 }
 
 test "a command can be recalled and edited in the next session, even after a kill" with scenarios {
-  with_machine(() => {
+  with_files(gray_file, () => {
     first = start()
     press(first, "gamma 2\r", "gamma 2, bayer4")
     first.signal(:kill)
@@ -57,7 +54,7 @@ test "a command can be recalled and edited in the next session, even after a kil
 
 test "every line comes back as it was typed, newest first, even after a power cut" with scenarios {
   lines = ["gamma 2", `load a\nb\`, "load  Café 画.hex", "# ; \"x\"", "matrix 0,2/3,1"]
-  with_machine(() => {
+  with_files(gray_file, () => {
     first = start()
     press(first, "{lines.join("\r")}\r", "gamma 2, custom 2×2")
     power_loss()
@@ -71,14 +68,14 @@ test "every line comes back as it was typed, newest first, even after a power cu
 }
 
 test "Ctrl-R finds an old command in a long history" with scenarios {
-  with_machine(() => {
+  with_files(gray_file, () => {
     write_file(history_file, "gamma 1.75\n{"show\nhelp\n".repeat(1000)}")
     press(start(), "{ctrl_r}1.7\r", "gamma 1.75, bayer4")
   })
 }
 
 test "a line that a crash left unfinished doesn't spoil the next one" with scenarios {
-  with_machine(() => {
+  with_files(gray_file, () => {
     write_file(history_file, "gamma 2\ngam")
     press(start(), "gamma 3\r", "gamma 3, bayer4")
     press(start(), "{up}\r", "gamma 3, bayer4")
@@ -86,7 +83,7 @@ test "a line that a crash left unfinished doesn't spoil the next one" with scena
 }
 
 test "a full disk gets one warning, and keeps the earlier history" with scenarios {
-  with_machine(() => {
+  with_files(gray_file, () => {
     app = start()
     press(app, "gamma 2\r", "gamma 2, bayer4")
     set_disk_fault(:full)
@@ -97,7 +94,7 @@ test "a full disk gets one warning, and keeps the earlier history" with scenario
 }
 
 test "sessions that run at the same time all add to the history" with scenarios {
-  with_machine(() => {
+  with_files(gray_file, () => {
     apps = [start(), start(), start()]
     for at, app in apps { app.type_text("gamma 1.{at}\rgamma 2.{at}\rquit\r") }
     for app in apps { expect app.wait_for_exit(5s) == 0 }
@@ -108,7 +105,7 @@ test "sessions that run at the same time all add to the history" with scenarios 
 }
 
 test "a mistake is kept for mending, but a blank or canceled line isn't" with scenarios {
-  with_machine(() => {
+  with_files(gray_file, () => {
     app = start()
     press(app, "\rshow{ctrl_c}gama 2\r", "there's no command \"gama\"")
     leave(app)
@@ -117,14 +114,14 @@ test "a mistake is kept for mending, but a blank or canceled line isn't" with sc
 }
 
 test "XDG_STATE_HOME moves the history" with scenarios {
-  with_machine(() => {
+  with_files(gray_file, () => {
     press(start("HOME=home XDG_STATE_HOME=/state"), "gamma 2\r", "gamma 2, bayer4")
     expect read_file("/state/dither/history") == "gamma 2\n"
   })
 }
 
 test "a session goes on, with one warning, if its history can't be saved" with scenarios {
-  with_machine(() => {
+  with_files(gray_file, () => {
     write_file("blocked", "")
     app = start(each("HOME=blocked", ""))
     press(app, "gamma 2\rgamma 3\r", "gamma 3, bayer4")
@@ -134,12 +131,10 @@ test "a session goes on, with one warning, if its history can't be saved" with s
 }
 
 test "the history is read through a link out of its folder, but isn't saved there" with scenarios {
-  with_machine(() => {
+  with_files(gray_file, () => {
     write_file("elsewhere", "gamma 2\n")
     write_file("state/dither/other", "")
-    main_host().run_function(() => {
-      file_details.make_symlink("../../elsewhere", "state/dither/history") catch e { panic("{e}") }
-    })
+    on_disk(() => file_details.make_symlink("../../elsewhere", "state/dither/history"))
 
     app = start("XDG_STATE_HOME=state")
     press(app, "{up}.5\r", "gamma 2.5, bayer4")
@@ -149,24 +144,24 @@ test "the history is read through a link out of its folder, but isn't saved ther
 }
 
 test "a script's commands stay out of the history" with scenarios {
-  with_machine(() => {
+  with_files(gray_file, () => {
     expect run_command("HOME=home", input: "gamma 2").exit_code == 0
     expect read_file(history_file) is none
   })
 }
 
 test "a terminal gets blocks" with scenarios {
-  with_machine(() => { press(start(), "load gray.hex\r", "bayer4\n████\n") })
+  with_files(gray_file, () => { press(start(), "load gray.hex\r", "bayer4\n████\n") })
 }
 
 test "a terminal that can't edit a line still takes commands" with scenarios {
-  with_machine(() => {
+  with_files(gray_file, () => {
     press(start_command("HOME=home TERM=dumb", has_terminal: true), "load gray.hex\r", "6d 92")
   })
 }
 
 test "the greeting doesn't offer Up on a terminal that can't edit a line" with scenarios {
-  with_machine(() => {
+  with_files(gray_file, () => {
     app = start_command("HOME=home TERM=dumb", has_terminal: true)
     press(app, "", "Type help for the commands.")
     expect not screen(app).contains("Up")
@@ -176,7 +171,7 @@ test "the greeting doesn't offer Up on a terminal that can't edit a line" with s
 test "the greeting offers Up exactly where it recalls a command" with scenarios {
   terminal_kind = each("TERM=xterm", "TERM=vt100", "TERM=dumb", "TERM=", "NO_COLOR=1")
   has_piped_output = each(false, true)
-  with_machine(() => {
+  with_files(gray_file, () => {
     write_file(history_file, "gamma 2\n")
     app = start_command(
       "HOME=home {terminal_kind}",
@@ -191,7 +186,7 @@ test "the greeting offers Up exactly where it recalls a command" with scenarios 
 }
 
 test "the menu starts at the chosen matrix, and Enter picks one" with scenarios {
-  with_machine(() => {
+  with_files(gray_file, () => {
     app = start()
     press(app, "matrix\r", "type your own")
     press(app, "{up}\r", "gamma 1, bayer2")
@@ -200,7 +195,7 @@ test "the menu starts at the chosen matrix, and Enter picks one" with scenarios 
 
 test "each line of the menu picks the preset that it names" with scenarios {
   preset = each(Preset.all)
-  with_machine(() => {
+  with_files(gray_file, () => {
     app = start()
     press(app, "matrix nearest\rmatrix\r", "type your own")
     press(app, "{down.repeat(Int(preset))}\r", preset.description)
@@ -209,7 +204,7 @@ test "each line of the menu picks the preset that it names" with scenarios {
 }
 
 test "backing out of the menu keeps the matrix and the session" with scenarios {
-  with_machine(() => {
+  with_files(gray_file, () => {
     app = start()
     press(app, "matrix\r", "type your own")
     app.type_text(up + each("\u{1b}", ctrl_c))
@@ -219,7 +214,7 @@ test "backing out of the menu keeps the matrix and the session" with scenarios {
 }
 
 test "picking custom starts a command, which is kept in the history" with scenarios {
-  with_machine(() => {
+  with_files(gray_file, () => {
     app = start()
     press(app, "matrix\r", "type your own")
     press(app, "custom\r", "row by row")
@@ -229,13 +224,13 @@ test "picking custom starts a command, which is kept in the history" with scenar
 }
 
 test "a script gets a list in place of the menu" with scenarios {
-  with_machine(() => {
+  with_files(gray_file, () => {
     expect run_command("", input: "matrix").stdout == "{commands.matrix_help()}\n"
   })
 }
 
 test "the user is told if the terminal can't show the exact colors" with scenarios {
-  with_machine(() => {
+  with_files(gray_file, () => {
     expect screen(start("HOME=home TERM=xterm-256color")).contains("approximate")
     expect not screen(start("HOME=home COLORTERM=truecolor")).contains("approximate")
     expect not screen(start("HOME=home --color on")).contains("approximate")
@@ -243,7 +238,7 @@ test "the user is told if the terminal can't show the exact colors" with scenari
 }
 
 test "piped commands get the warning about colors too" with scenarios {
-  with_machine(() => {
+  with_files(gray_file, () => {
     app = start_command(
       "TERM=xterm-256color",
       piped_input: "load gray.hex".bytes,
@@ -275,7 +270,7 @@ test "there's one warning exactly when blocks are drawn without 24-bit color" wi
     each("TERM=xterm", "TERM=xterm-256color", "TERM=dumb", "COLORTERM=truecolor", "NO_COLOR=1")
   color = each(ColorChoice.all)
   source = each(CommandSource.all)
-  with_machine(() => {
+  with_files(gray_file, () => {
     drawn = drawn_on_terminal("HOME=home {terminal_kind} --color {color.name}", source)
     expect drawn.contains("2×1, gamma 1")
     is_approximate = drawn.contains("██") and not drawn.contains("38;2;")
@@ -285,7 +280,7 @@ test "there's one warning exactly when blocks are drawn without 24-bit color" wi
 
 test "at any terminal, a save still works after a slip" with scenarios {
   terminal_kind = each("TERM=xterm", "TERM=dumb")
-  with_machine(() => {
+  with_files(gray_file, () => {
     app = start_command("HOME=home {terminal_kind} gray.hex", has_terminal: true)
     press(app, "laod gray.hex\rsave out.hex\r", "saved 2×1 to out.hex")
   })

@@ -7,33 +7,18 @@ import server/scenarios {
 }
 import sim
 import tasks
-import ./main
+import ./machine { all_files, check_refused, max_file_operations, on_disk, output, with_files }
 
 const flag = "ff0000 00ff00 0000ff\n000000 808080 ffffff\n"
 const flag_bytes: List<u8> = [0xe0, 0x1c, 0x03, 0x00, 0x6d, 0xff]
 
 // The frame is in art.bin too, since any name can be loaded.
-fn with_machine(scene: fn()) {
-  files = [("a.hex", flag.bytes), ("art.bin", flag.bytes), ("old.bin", "old".bytes)]
-  scenarios.run(main.main, autostart: false, files: files, scene)
-}
-
-// Changes files as another program would.
-fn on_disk(change: fn() fails io.Error) {
-  main_host().run_function(() => change() catch e { panic("{e}") })
-}
-
-// Returns what the commands print, given that they all succeed.
-fn output(commands: Str) -> Text {
-  result = run_command("", input: commands)
-  expect result.stderr == "" and result.exit_code == 0
-  result.stdout
-}
+const save_files: [(Str, Str)] = [("a.hex", flag), ("art.bin", flag), ("old.bin", "old")]
 
 test "a .bin has a byte for each pixel, and replaces what was there" with scenarios {
   name =
     each("out.bin", "old.bin", "my  part.v2.BIN", ".bin", "画 \"1\".Bin", "{"./".repeat(600)}a.bin")
-  with_machine(() => {
+  with_files(save_files, () => {
     kept = if name == "old.bin" { ", and kept the old one as old.prev.bin" } else { "" }
     expect output("load a.hex\nsave {name}") == "{output("load a.hex")}saved 3×2 to {name}{kept}\n"
     expect read_file_bytes(name.trim_prefix("./".repeat(600))) == flag_bytes
@@ -41,7 +26,7 @@ test "a .bin has a byte for each pixel, and replaces what was there" with scenar
 }
 
 test "a .hex has the handheld's colors, in one exact form" with scenarios {
-  with_machine(() => {
+  with_files(save_files, () => {
     _ = output("load a.hex\nsave out.hex")
     expect read_file("out.hex") == "ff0000 00ff00 0000ff\n000000 6d6d55 ffffff\n"
   })
@@ -53,7 +38,7 @@ test "each of the 256 bytes comes back from a .png or a .hex" with scenarios {
     "{(byte / 32 * 36).hex(2)}{(byte / 4 % 8 * 36).hex(2)}{(byte % 4 * 85).hex(2)}"
   })
 
-  with_machine(() => {
+  with_files(save_files, () => {
     write_file("all.hex", colors.chunks(32).map(row => row.join(" ")).join("\n"))
     _ = output("matrix nearest\nload all.hex\nsave {name}\nload {name}\nsave out.bin")
     expect read_file_bytes("out.bin") == List.filled_by(256, byte => u8(byte))
@@ -63,7 +48,7 @@ test "each of the 256 bytes comes back from a .png or a .hex" with scenarios {
 }
 
 test "a save is reported without passing a color code on to the terminal" with scenarios {
-  with_machine(() => {
+  with_files(save_files, () => {
     expect output("load a.hex\nsave \u{1b}[8m.bin").ends_with("\nsaved 3×2 to \\x1b[8m.bin\n")
   })
 }
@@ -81,17 +66,11 @@ test "a save that's refused says why, and writes nothing" with scenarios {
       "\"art.bin\" is the file that this frame was loaded from; choose another name",
     ),
   )
-  with_machine(() => {
-    before = main_host().edit_disk((edit disk) => (copy disk.files, copy disk.folders))
-    result = run_command("", input: commands)
-    expect result.exit_code == 1 and result.stderr == "dither: {reason}\n"
-    expect not result.stdout.contains("saved")
-    expect main_host().edit_disk((edit disk) => (copy disk.files, copy disk.folders)) == before
-  })
+  with_files(save_files, () => check_refused(commands, reason))
 }
 
 test "a full disk leaves the old file" with scenarios {
-  with_machine(() => {
+  with_files(save_files, () => {
     set_disk_fault(:full)
     result = run_command("a.hex", input: "save old.bin")
     expect result.exit_code == 1 and not result.stdout.contains("saved")
@@ -102,7 +81,7 @@ test "a full disk leaves the old file" with scenarios {
 test "a kill, a power cut or a failing disk leaves the old file or all of the new" with scenarios {
   set_time_limit(120s)
   name = each("old.bin", "new.png", "new.hex")
-  with_machine(() => {
+  with_files(save_files, () => {
     // The copy comes a step before the new file, so the next test takes the two together.
     check_all_or_nothing("a.hex", input: "save {name}", ignored_files: ["old.prev.bin"])
   })
@@ -110,7 +89,7 @@ test "a kill, a power cut or a failing disk leaves the old file or all of the ne
 
 test "whatever fails, a file is replaced only once all of it has been kept" with scenarios {
   earlier: Text? = each(none, some("earlier"))
-  with_machine(() => {
+  with_files(save_files, () => {
     if earlier is some(text) { on_disk(() => io.save("old.prev.bin", text)) }
     result = simulate(() => run_command("a.hex", input: "save old.bin"))
     if each(false, true) { power_loss() }
@@ -126,7 +105,7 @@ test "whatever fails, a file is replaced only once all of it has been kept" with
 test "two sessions that save under one name leave one's file, and keep the other's" with scenarios {
   (first, second) =
     each(("old.bin", "old.bin"), ("new.bin", "new.bin"), ("old.prev.bin", "old.bin"))
-  with_machine(() => {
+  with_files(save_files, () => {
     check_concurrent(
       "a.hex",
       "art.bin",
@@ -137,7 +116,7 @@ test "two sessions that save under one name leave one's file, and keep the other
 }
 
 test "a save waits while the folder that its file is in is locked" with scenarios {
-  with_machine(() => {
+  with_files(save_files, () => {
     on_disk(() => {
       io.make_folders("sub")
       file_details.make_symlink("../old.bin", "sub/soft.bin")
@@ -160,7 +139,7 @@ test "a save waits while the folder that its file is in is locked" with scenario
 }
 
 test "a folder that can't be locked still takes a save, and its copy" with scenarios {
-  with_machine(() => {
+  with_files(save_files, () => {
     on_disk(() => io.make_folders("drop"))
     if each(true, false) {
       on_disk(() => file_details.chmod("drop", 0o300))
@@ -181,7 +160,7 @@ test "the frame's own file is refused by any spelling or link" with scenarios {
     "art.bin", "./art.bin", "sub/../art.bin", "/here/art.bin", "soft.bin", "hard.bin",
     "sub/up/art.bin",
   ]
-  with_machine(() => {
+  with_files(save_files, () => {
     on_disk(() => {
       io.make_folders("sub")
       file_details.make_symlink("art.bin", "soft.bin")
@@ -203,8 +182,8 @@ test "the frame's own file is refused by any spelling or link" with scenarios {
   })
 }
 
-// Types a command, and returns whether it was carried out.
-fn is_carried_out(app: HostProcess, command: Str) -> Bool {
+// Types a command, and returns false if it was refused.
+fn is_accepted(app: HostProcess, command: Str) -> Bool {
   (printed, refused) = (app.stdout().size, app.stderr().size)
   app.type_text("{command}\n")
   expect becomes_true(1s, () => app.stdout().size > printed or app.stderr().size > refused)
@@ -216,10 +195,10 @@ type Meddling = resave | replace_link | resave_and_relink | move_and_edit
 
 test "the frame's own file is refused after another program has been at it" with scenarios {
   meddling = each(Meddling.all)
-  with_machine(() => {
+  with_files(save_files, () => {
     on_disk(() => file_details.make_symlink("art.bin", "soft.bin"))
     app = start_command("")
-    expect is_carried_out(app, "load soft.bin")
+    expect is_accepted(app, "load soft.bin")
 
     on_disk(() => match meddling {
       :resave => io.save("art.bin", "repainted")
@@ -246,43 +225,28 @@ test "the frame's own file is refused after another program has been at it" with
 
     for name in names {
       before = read_file(name)
-      expect not is_carried_out(app, "save {name}")
+      expect not is_accepted(app, "save {name}")
       expect read_file(name) == before
     }
 
-    expect is_carried_out(app, "save old.bin") and read_file_bytes("old.bin") == flag_bytes
+    expect is_accepted(app, "save old.bin") and read_file_bytes("old.bin") == flag_bytes
   })
 }
 
 test "a file is protected only until another frame is loaded" with scenarios {
-  with_machine(() => {
+  with_files(save_files, () => {
     _ = output("load art.bin\nload a.hex\nsave art.bin")
     expect read_file_bytes("art.bin") == flag_bytes
   })
-}
-
-fn all_files() -> Map<Text, List<u8>> { main_host().edit_disk((edit disk) => copy disk.files) }
-
-// Expects the last command to be refused, with every file left as it was.
-fn check_refused(commands: Str, reason: Str) {
-  before = all_files()
-  result = run_command("", input: commands)
-  expect result.exit_code == 1 and result.stderr == "dither: {reason}\n"
-  expect not result.stdout.contains("saved")
-  expect all_files() == before
 }
 
 const not_utf8 = "a name has to be UTF-8, with no \u{fffd} (U+FFFD) in it"
 
 test "a script in Latin-1 doesn't save its three pictures under one name" with scenarios {
   accents: List<u8> = [0xe9, 0xe8, 0xe0]
-  with_machine(() => {
-    before = all_files()
-    result =
-      run_command("a.hex", input: accents.flat_map(accent => concat(["save ", [accent], ".hex\n"])))
-    expect result.exit_code == 1 and not result.stdout.contains("saved")
-    expect result.stderr == "dither: \"\u{fffd}.hex\": {not_utf8}\n".repeat(3)
-    expect all_files() == before
+  saves = accents.flat_map(accent => concat(["save ", [accent], ".hex\n"]))
+  with_files(save_files, () => {
+    check_refused(concat(["load a.hex\n", saves]), "\"\u{fffd}.hex\": {not_utf8}", times: 3)
   })
 }
 
@@ -298,7 +262,7 @@ test "a replaced file is kept byte for byte, with .prev before its ending" with 
   // The second has the size of the new .bin, and differs only in its last byte.
   contents: List<u8> =
     each([], flag_bytes[..5] + [0xfe], List.filled_by(70_000, at => u8(at % 251)))
-  with_machine(() => {
+  with_files(save_files, () => {
     write_file(name, contents)
     write_file(copy_name, "earlier")
     expect output("load a.hex\nsave {name}")
@@ -309,7 +273,7 @@ test "a replaced file is kept byte for byte, with .prev before its ending" with 
 
 test "a save that replaces nothing, or the same bytes, leaves the earlier copy" with scenarios {
   ending = each("bin", "png", "hex")
-  with_machine(() => {
+  with_files(save_files, () => {
     write_file("out.prev.{ending}", "earlier")
     expect output("load a.hex\nsave out.{ending}\nsave out.{ending}")
       .ends_with("\nsaved 3×2 to out.{ending}".repeat(2) + "\n")
@@ -318,7 +282,7 @@ test "a save that replaces nothing, or the same bytes, leaves the earlier copy" 
 }
 
 test "the copy's name is printed without passing a color code on" with scenarios {
-  with_machine(() => {
+  with_files(save_files, () => {
     write_file("\u{1b}[8m.bin", "old")
     expect output("load a.hex\nsave \u{1b}[8m.bin").ends_with(" as \\x1b[8m.prev.bin\n")
   })
@@ -337,7 +301,7 @@ fn permissions(name: Str) -> Permissions {
 
 test "a shared file's copy is shared, and a private file's copy is private" with scenarios {
   mode = each(0o664, 0o600)
-  with_machine(() => {
+  with_files(save_files, () => {
     if mode == 0o600 { on_disk(() => io.save("old.prev.bin", "earlier")) }
     on_disk(() => file_details.chmod("old.bin", mode))
     _ = output("load a.hex\nsave old.bin")
@@ -387,7 +351,7 @@ fn check_permissions(file: Sharing, earlier: Sharing?, umask: Bits, name: Str, n
   paused is not none
 }
 
-type Operation = Int where 1 <= it <= 80
+type Operation = Int where 1 <= it <= max_file_operations
 
 test "a copy has its file's permissions, whatever the umask or the earlier copy had" (
   file: Sharing,
@@ -396,23 +360,23 @@ test "a copy has its file's permissions, whatever the umask or the earlier copy 
   is_linked: Bool,
   operation: Operation,
 ) with scenarios {
-  with_machine(() => {
+  with_files(save_files, () => {
     _ = check_permissions(file, earlier, umask, if is_linked { "soft" } else { "old" }, operation)
   })
 }
 
 test "at no step of a save is the copy more open than its file" with scenarios {
-  operation = each(1..=80)
-  with_machine(() => {
+  operation = each(1..=max_file_operations)
+  with_files(save_files, () => {
     file = Sharing { bits: 0o40, has_other_group: true }
     earlier = Sharing { bits: 0o66, has_other_group: false }
     was_paused = check_permissions(file, earlier, 0, "old", operation)
-    if operation == 80 { expect not was_paused }  // So no operation was left out.
+    if operation == max_file_operations { expect not was_paused }
   })
 }
 
 test "a disk that has one mode for every file still takes a copy" with scenarios {
-  with_machine(() => {
+  with_files(save_files, () => {
     main_host().edit_disk((edit disk) => disk.fixed_mode = 0o755)
     _ = output("load a.hex\nsave out.bin\ncrop 0 0 1 1\nsave out.bin")
     expect read_file_bytes("out.prev.bin") == flag_bytes
@@ -420,7 +384,7 @@ test "a disk that has one mode for every file still takes a copy" with scenarios
 }
 
 test "a copy that can't be given its file's group is refused" with scenarios {
-  with_machine(() => {
+  with_files(save_files, () => {
     // The folder gives its group to the new file, but the copy goes beside the link.
     on_disk(() => {
       io.make_folders("team")
@@ -449,7 +413,7 @@ table Hindrance  | reason: Str {
 
 test "a save whose copy can't be made is refused, and names the copy" with scenarios {
   hindrance = each(Hindrance.all)
-  with_machine(() => {
+  with_files(save_files, () => {
     on_disk(() => match hindrance {
       :folder => io.make_folders("old.prev.bin")
       :pipe => file_details.make_pipe("old.prev.bin", 0o666)
@@ -468,7 +432,7 @@ test "a save whose copy can't be made is refused, and names the copy" with scena
 }
 
 test "a save that can't be written leaves the earlier copy" with scenarios {
-  with_machine(() => {
+  with_files(save_files, () => {
     write_file("old.prev.bin", "earlier")
     if each(true, false) {
       on_disk(() => file_details.chmod("old.bin", 0o444))
@@ -484,7 +448,7 @@ test "a save that can't be written leaves the earlier copy" with scenarios {
 
 test "the copy never replaces the frame's own file" with scenarios {
   loaded = each("old.prev.bin", "soft.bin", "hard.bin")
-  with_machine(() => {
+  with_files(save_files, () => {
     on_disk(() => {
       io.save("old.prev.bin", flag)
       file_details.make_symlink("old.prev.bin", "soft.bin")
@@ -504,7 +468,7 @@ test "the copy never replaces the frame's own file" with scenarios {
 }
 
 test "a save through a link keeps the copy beside the link" with scenarios {
-  with_machine(() => {
+  with_files(save_files, () => {
     on_disk(() => {
       io.make_folders("sub")
       file_details.make_symlink("../old.bin", "sub/soft.bin")
@@ -517,7 +481,7 @@ test "a save through a link keeps the copy beside the link" with scenarios {
 }
 
 test "a link to a device or to nothing has no file to keep" with scenarios {
-  with_machine(() => {
+  with_files(save_files, () => {
     on_disk(() => {
       file_details.make_symlink("/dev/null", "null.bin")
       file_details.make_symlink("new.bin", "soft.bin")
@@ -532,7 +496,7 @@ test "a link to a device or to nothing has no file to keep" with scenarios {
 
 test "the copy takes the place of a link, and not of the file that it leads to" with scenarios {
   target: Path = each("art.bin", "old.bin", "missing.bin", "/dev/null", "shut/art.bin")
-  with_machine(() => {
+  with_files(save_files, () => {
     on_disk(() => {
       file_details.make_folder("shut", 0)
       file_details.make_symlink(target, "old.prev.bin")
@@ -545,7 +509,7 @@ test "the copy takes the place of a link, and not of the file that it leads to" 
 }
 
 test "a file that's a hard link to its earlier copy is kept" with scenarios {
-  with_machine(() => {
+  with_files(save_files, () => {
     on_disk(() => file_details.make_hard_link("old.bin", "old.prev.bin"))
     _ = output("load a.hex\nsave old.bin")
     expect read_file_bytes("old.bin") == flag_bytes and read_file("old.prev.bin") == "old"
@@ -554,7 +518,7 @@ test "a file that's a hard link to its earlier copy is kept" with scenarios {
 
 test "a save through a link to its own copy is refused" with scenarios {
   is_chain = each(false, true)
-  with_machine(() => {
+  with_files(save_files, () => {
     on_disk(() => {
       file_details.make_symlink("out.prev.bin", "out.bin")
       if is_chain {
@@ -573,7 +537,7 @@ test "a save through a link to its own copy is refused" with scenarios {
 
 test "a name that leads through its copy's is refused, however that's spelled" with scenarios {
   target: Path = each("/here/out.prev.bin", "sub/../out.prev.bin", "OUT.PREV.BIN")
-  with_machine(() => {
+  with_files(save_files, () => {
     main_host().edit_disk((edit disk) => disk.ignores_case = true)
     on_disk(() => {
       io.make_folders("sub")
@@ -601,7 +565,7 @@ fn link_at(name: Str) -> List<u8>? {
 }
 
 test "a save whose copy doesn't fit leaves a link under the copy's name" with scenarios {
-  with_machine(() => {
+  with_files(save_files, () => {
     write_file("old.bin", "old".repeat(1000))
     on_disk(() => file_details.make_symlink("art.bin", "old.prev.bin"))
     main_host().edit_disk((edit disk) => disk.max_file_size = 1000)
@@ -616,7 +580,7 @@ test "a save whose copy doesn't fit leaves a link under the copy's name" with sc
 test "a link under the copy's name makes way if the saved name doesn't lead through it"
     with scenarios {
   target: Path = each("old.bin", "out.prev.bin")
-  with_machine(() => {
+  with_files(save_files, () => {
     on_disk(() => {
       file_details.make_symlink("old.bin", "out.bin")
       file_details.make_symlink(target, "out.prev.bin")
@@ -661,7 +625,7 @@ test "among any links, a save keeps the old file, or else changes nothing" with 
   third: Occupant = each(:file, :link("old.bin"), :link("out.prev.bin"))
   has_room = each(true, false)
   names = ["out.bin", "z.bin", "out.prev.bin"]
-  with_machine(() => {
+  with_files(save_files, () => {
     for name in ["old.bin", "sub/old.bin"] { write_file(name, name.repeat(100)) }
     for at, occupant in [saved, third, earlier] { occupy(names[at], occupant) }
     (files, links) = (all_files(), names.map(link_at))
@@ -694,8 +658,8 @@ test "among any links, a save keeps the old file, or else changes nothing" with 
 }
 
 test "what another program saves while the copy is being made isn't lost" with scenarios {
-  operation = each(1..=80)
-  with_machine(() => {
+  operation = each(1..=max_file_operations)
+  with_files(save_files, () => {
     (result, was_in_time) = sim.pause_at_file_operation(
       operation,
       1m,
@@ -708,7 +672,7 @@ test "what another program saves while the copy is being made isn't lost" with s
       },
     )
 
-    if operation == 80 { expect was_in_time is none }  // So no operation was left out.
+    if operation == max_file_operations { expect was_in_time is none }
     kept = if was_in_time == true { "repainted" } else { "old" }
     if result.exit_code == 0 {
       expect read_file_bytes("old.bin") == flag_bytes and read_file("old.prev.bin") == kept

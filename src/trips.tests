@@ -1,10 +1,6 @@
 // Whole sessions that load and save, with all that they print.
 import server/scenarios { read_file, run_command }
-import ./main
-
-fn with_files(files: [(Str, [u8])], scene: fn()) {
-  scenarios.run(main.main, autostart: false, files: files, scene)
-}
+import ./machine { with_files }
 
 // Of the refusals, `late_saves` are of saves that come after another line's refusal.
 fn check_run(arguments: Str, input: Str, refusals: Int, stdout: Str, late_saves: Int = 0) {
@@ -16,7 +12,7 @@ fn check_run(arguments: Str, input: Str, refusals: Int, stdout: Str, late_saves:
 }
 
 test "a saved .hex loads again as the bytes that were shown" with scenarios {
-  files = [("a.hex", "ff0000 00ff00 0000ff\n000000 808080 ffffff\n".bytes)]
+  files = [("a.hex", "ff0000 00ff00 0000ff\n000000 808080 ffffff\n")]
   with_files(files, () => {
     expected = """
       3×2, gamma 1, bayer4
@@ -51,7 +47,7 @@ test "a crop is saved as a PNG, which the next run loads" with scenarios {
   files = [
     (
       "art.hex",
-      "102030 405060 708090 a0b0c0\nd0e0f0 c86432 3264c8 808080\n1e5a96 965a1e 777777 e6b43c\n".bytes,
+      "102030 405060 708090 a0b0c0\nd0e0f0 c86432 3264c8 808080\n1e5a96 965a1e 777777 e6b43c\n",
     ),
   ]
   with_files(files, () => {
@@ -106,7 +102,7 @@ test "a crop is saved as a PNG, which the next run loads" with scenarios {
 }
 
 test "a .bin has nothing but the bytes, so these spell a hex frame" with scenarios {
-  files = [("a.hex", "6d24aa 6d24aa 24db00\n249200 249200 249200\n".bytes)]
+  files = [("a.hex", "6d24aa 6d24aa 24db00\n249200 249200 249200\n")]
   with_files(files, () => {
     expected = """
       gamma 1, nearest
@@ -132,8 +128,8 @@ test "a .bin has nothing but the bytes, so these spell a hex frame" with scenari
 
 test "a file is loaded by its contents, and saved by its ending" with scenarios {
   files = [
-    ("text.png", "808080 808080\n".bytes),
-    ("OLD.HEX", "ff0000 00ff00 0000ff\n000000 808080 ffffff\n".bytes),
+    ("text.png", "808080 808080\n"),
+    ("OLD.HEX", "ff0000 00ff00 0000ff\n000000 808080 ffffff\n"),
   ]
   with_files(files, () => {
     expected = """
@@ -157,7 +153,7 @@ test "a file is loaded by its contents, and saved by its ending" with scenarios 
 }
 
 test "a save over the frame's file is refused" with scenarios {
-  files = [("a.hex", "ff0000 00ff00 0000ff\n000000 808080 ffffff\n".bytes)]
+  files = [("a.hex", "ff0000 00ff00 0000ff\n000000 808080 ffffff\n")]
   with_files(files, () => {
     expected = """
       3×2, gamma 1, bayer4
@@ -181,7 +177,7 @@ test "a save over the frame's file is refused" with scenarios {
 }
 
 test "the run goes on after saves that are refused" with scenarios {
-  files = [("a.hex", "ff0000 00ff00 0000ff\n000000 808080 ffffff\n".bytes)]
+  files = [("a.hex", "ff0000 00ff00 0000ff\n000000 808080 ffffff\n")]
   with_files(files, () => {
     expected = """
       3×2, gamma 1, bayer4
@@ -204,7 +200,7 @@ test "the run goes on after saves that are refused" with scenarios {
 }
 
 test "the protected file is the latest one loaded" with scenarios {
-  files = [("a.hex", "808080 404040\n".bytes)]
+  files = [("a.hex", "808080 404040\n")]
   with_files(files, () => {
     expected = """
       2×1, gamma 1, bayer4
@@ -240,8 +236,8 @@ test "the protected file is the latest one loaded" with scenarios {
 
 test "a replaced .hex is kept, and loads again" with scenarios {
   files = [
-    ("a.hex", "ff0000 00ff00 0000ff\n000000 808080 ffffff\n".bytes),
-    ("out.hex", "; my own\n102030 C86432\n".bytes),
+    ("a.hex", "ff0000 00ff00 0000ff\n000000 808080 ffffff\n"),
+    ("out.hex", "; my own\n102030 C86432\n"),
   ]
   with_files(files, () => {
     expected = """
@@ -273,7 +269,7 @@ test "a replaced .hex is kept, and loads again" with scenarios {
 }
 
 test "only the last version of a PNG is kept" with scenarios {
-  files = [("a.hex", "ff0000 00ff00 0000ff\n000000 808080 ffffff\n".bytes)]
+  files = [("a.hex", "ff0000 00ff00 0000ff\n000000 808080 ffffff\n")]
   with_files(files, () => {
     expected = """
       3×2, gamma 1, bayer4
@@ -358,9 +354,9 @@ test "only the last version of a PNG is kept" with scenarios {
 
 test "the copy's name has .prev before the last ending" with scenarios {
   files = [
-    ("a.hex", "808080 404040\n".bytes),
-    ("v1.2/my.art.HEX", "123456\n".bytes),
-    ("out.prev.hex", "abcdef\n".bytes),
+    ("a.hex", "808080 404040\n"),
+    ("v1.2/my.art.HEX", "123456\n"),
+    ("out.prev.hex", "abcdef\n"),
   ]
   with_files(files, () => {
     expected = """
@@ -397,10 +393,10 @@ test "the copy's name has .prev before the last ending" with scenarios {
 
 test "any old file is kept, and saving twice keeps nothing more" with scenarios {
   files = [
-    ("a.hex", "808080 404040\n".bytes),
-    ("old.bin", "00ff00\n".bytes),
-    ("empty.bin", "".bytes),
-    ("new.prev.bin", "0000ff\n".bytes),
+    ("a.hex", "808080 404040\n"),
+    ("old.bin", "00ff00\n"),
+    ("empty.bin", ""),
+    ("new.prev.bin", "0000ff\n"),
   ]
   with_files(files, () => {
     expected = """
@@ -439,9 +435,9 @@ test "any old file is kept, and saving twice keeps nothing more" with scenarios 
 
 test "a folder in the copy's way refuses the save" with scenarios {
   files = [
-    ("a.hex", "808080 404040\n".bytes),
-    ("out.hex", "c86432\n".bytes),
-    ("out.prev.hex/notes.txt", "a folder is in the way\n".bytes),
+    ("a.hex", "808080 404040\n"),
+    ("out.hex", "c86432\n"),
+    ("out.prev.hex/notes.txt", "a folder is in the way\n"),
   ]
   with_files(files, () => {
     expected = """
@@ -465,7 +461,7 @@ test "a folder in the copy's way refuses the save" with scenarios {
 }
 
 test "a script doesn't save the last picture in place of one that didn't load" with scenarios {
-  files = [("hero.hex", "ff0000 c04020\n".bytes), ("boss.hex", "00ff00 00ffOO\n".bytes)]
+  files = [("hero.hex", "ff0000 c04020\n"), ("boss.hex", "00ff00 00ffOO\n")]
   with_files(files, () => {
     expected = """
       2×1, gamma 1, bayer4
@@ -506,10 +502,7 @@ test "a script doesn't save the last picture in place of one that didn't load" w
 }
 
 test "a script saves nothing after a refused crop, even once a load has worked" with scenarios {
-  files = [
-    ("sheet.hex", "102030 405060 708090\na0b0c0 d0e0f0 ff8000\n".bytes),
-    ("out.hex", "ffffff\n".bytes),
-  ]
+  files = [("sheet.hex", "102030 405060 708090\na0b0c0 d0e0f0 ff8000\n"), ("out.hex", "ffffff\n")]
   with_files(files, () => {
     expected = """
       3×2, gamma 1, bayer4
@@ -545,7 +538,7 @@ test "a script saves nothing after a refused crop, even once a load has worked" 
 }
 
 test "a script saves nothing after a refused matrix, even once another is chosen" with scenarios {
-  files = [("a.hex", "808080 404040\n".bytes)]
+  files = [("a.hex", "808080 404040\n")]
   with_files(files, () => {
     expected = """
       2×1, gamma 1, bayer4
@@ -574,8 +567,8 @@ test "a script saves nothing after a refused matrix, even once another is chosen
 
 test "a script saves nothing after a mistyped command, but its other lines run" with scenarios {
   files = [
-    ("a.hex", "808080 404040\n".bytes),
-    ("sheet.hex", "102030 405060 708090\na0b0c0 d0e0f0 ff8000\n".bytes),
+    ("a.hex", "808080 404040\n"),
+    ("sheet.hex", "102030 405060 708090\na0b0c0 d0e0f0 ff8000\n"),
   ]
   with_files(files, () => {
     expected = """
@@ -598,7 +591,7 @@ test "a script saves nothing after a mistyped command, but its other lines run" 
 }
 
 test "a refused save, or a blank line, doesn't stop a script's next save" with scenarios {
-  files = [("a.hex", "808080 404040\n".bytes)]
+  files = [("a.hex", "808080 404040\n")]
   with_files(files, () => {
     expected = """
       2×1, gamma 1, bayer4
@@ -615,7 +608,7 @@ test "a refused save, or a blank line, doesn't stop a script's next save" with s
 }
 
 test "a name with U+FFFD in it is refused, and other accents are saved" with scenarios {
-  files = [("a.hex", "808080 404040\n".bytes)]
+  files = [("a.hex", "808080 404040\n")]
   with_files(files, () => {
     expected = """
       2×1, gamma 1, bayer4
@@ -643,7 +636,7 @@ test "a name with U+FFFD in it is refused, and other accents are saved" with sce
 }
 
 test "a CR inside a name is refused, and one at the end of the line is harmless" with scenarios {
-  files = [("a.hex", "808080 404040\n".bytes)]
+  files = [("a.hex", "808080 404040\n")]
   with_files(files, () => {
     expected = """
       2×1, gamma 1, bayer4
