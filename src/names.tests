@@ -1,7 +1,7 @@
 // Saves under awkward names, however they're entered, and looks at which files that makes.
 import system
 import server/scenarios { becomes_true, start_command }
-import ./machine { all_files, with_files }
+import ./machine { all_files, check_refused, with_files }
 
 const pixel_file: [(Str, Str)] = [("a.hex", "808080")]
 
@@ -84,6 +84,16 @@ test "each kind of piece keeps its name or is refused, however it's entered" wit
     :cr,
   )
   check_name([piece], each(Way.all))
+}
+
+const not_utf8 = "a name has to be UTF-8, with no \u{fffd} (U+FFFD) in it"
+
+test "a script in Latin-1 doesn't save its three pictures under one name" with scenarios {
+  accents: List<u8> = [0xe9, 0xe8, 0xe0]
+  saves = accents.flat_map(accent => concat(["save ", [accent], ".hex\n"]))
+  with_files(pixel_file, () => {
+    check_refused(concat(["load a.hex\n", saves]), "\"\u{fffd}.hex\": {not_utf8}", times: 3)
+  })
 }
 
 test "two saves that are pasted together are refused, and say why" with scenarios {
