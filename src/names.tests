@@ -2,6 +2,8 @@
 import system
 import server/scenarios { becomes_true, start_command }
 import ./machine { all_files, check_refused, with_files }
+import ./samples { grays, grays_reloaded, grays_shown }
+import ./transcript { check_script_on }
 
 const pixel_file: [(Str, Str)] = [("a.hex", "808080")]
 
@@ -87,6 +89,7 @@ test "each kind of piece keeps its name or is refused, however it's entered" wit
 }
 
 const not_utf8 = "a name has to be UTF-8, with no \u{fffd} (U+FFFD) in it"
+const line_break = "a name can't have a line break in it; enter one command at a time"
 
 test "a script in Latin-1 doesn't save its three pictures under one name" with scenarios {
   accents: List<u8> = [0xe9, 0xe8, 0xe0]
@@ -99,7 +102,7 @@ test "a script in Latin-1 doesn't save its three pictures under one name" with s
 test "two saves that are pasted together are refused, and say why" with scenarios {
   with_files(pixel_file, () => {
     expect enter("save o.png\nsave o.bin", :pasted)
-      .contains("dither: \"o.png\\x0asave o.bin\": a name can't have a line break in it")
+      .contains("dither: \"o.png\\x0asave o.bin\": {line_break}")
     expect saved_names() == []
   })
 }
@@ -109,5 +112,27 @@ test "a line break before or after the name is harmless" with scenarios {
   with_files(pixel_file, () => {
     expect enter(line, :pasted).contains("saved 1×1 to o.bin")
     expect saved_names() == ["o.bin".bytes]
+  })
+}
+
+test "a name with U+FFFD in it is refused, and other accents are saved" with scenarios {
+  with_files([("a.hex", grays)], () => {
+    check_script_on("a.hex", grays_shown, [
+      ("save \u{fffd}.hex", :refused("\"\u{fffd}.hex\": {not_utf8}")),
+      ("save é.hex", :prints("saved 2×1 to é.hex")),
+      ("load é.hex", :prints(grays_reloaded)),
+      ("load \u{fffd}.hex", :refused("\"\u{fffd}.hex\": no such file or folder")),
+    ])
+  })
+}
+
+test "a CR inside a name is refused, and one at the end of the line is harmless" with scenarios {
+  with_files([("a.hex", grays)], () => {
+    check_script_on("a.hex", grays_shown, [
+      ("save o.png\rsave o.bin", :refused("\"o.png\\x0dsave o.bin\": {line_break}")),
+      ("save o.hex\r", :prints("saved 2×1 to o.hex")),
+      ("load o.hex", :prints(grays_reloaded)),
+      ("load o.png", :refused("\"o.png\": no such file or folder")),
+    ])
   })
 }

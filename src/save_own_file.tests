@@ -3,7 +3,10 @@ import file_details
 import io
 import server/scenarios { HostProcess, becomes_true, read_file, read_file_bytes, start_command }
 import ./machine { check_refused, on_disk, output, with_files }
-import ./samples { flag, flag_bytes, save_files }
+import ./samples { flag, flag_bytes, flag_shown, grays, grays_reloaded, grays_shown, save_files }
+import ./transcript { check_script }
+
+const own_file = "is the file that this frame was loaded from; choose another name"
 
 test "the frame's own file is refused by any spelling or link" with scenarios {
   names = [
@@ -25,7 +28,7 @@ test "the frame's own file is refused by any spelling or link" with scenarios {
         "crop 0 0 1 1\nload missing\n{names.map(name => "save {name}\n").join("")}quit\n"
       )
       expect app.wait_for_exit(5s) == 1
-      expect app.stderr().count("is the file that this frame was loaded from") == names.size
+      expect app.stderr().count(own_file) == names.size
     }
 
     expect read_file("art.bin") == flag
@@ -108,5 +111,28 @@ test "the copy never replaces the frame's own file" with scenarios {
     on_disk(() => io.remove("old.bin"))
     _ = output("load {loaded}\nsave old.bin\nsave old.bin")
     expect read_file_bytes("old.bin") == flag_bytes and read_file("old.prev.bin") == flag
+  })
+}
+
+test "a save over the frame's file is refused" with scenarios {
+  with_files([("a.hex", flag)], () => {
+    check_script([
+      ("load a.hex", :prints(flag_shown)),
+      ("save ./a.hex", :refused("\"./a.hex\" {own_file}")),
+      ("load a.hex", :prints(flag_shown)),
+    ])
+  })
+}
+
+test "the protected file is the latest one loaded" with scenarios {
+  with_files([("a.hex", grays)], () => {
+    check_script([
+      ("load a.hex", :prints(grays_shown)),
+      ("save b.png", :prints("saved 2×1 to b.png")),
+      ("load b.png", :prints(grays_reloaded)),
+      ("save b.png", :refused("\"b.png\" {own_file}")),
+      ("save a.hex", :prints("saved 2×1 to a.hex, and kept the old one as a.prev.hex")),
+      ("load a.hex", :prints(grays_reloaded)),
+    ])
   })
 }

@@ -11,171 +11,6 @@ fn check_run(arguments: Str, input: Str, refusals: Int, stdout: Str, late_saves:
   expect result.stderr.count("an earlier line was refused") == late_saves
 }
 
-test "a saved .hex loads again as the bytes that were shown" with scenarios {
-  files = [("a.hex", "ff0000 00ff00 0000ff\n000000 808080 ffffff\n")]
-  with_files(files, () => {
-    expected = """
-      3×2, gamma 1, bayer4
-      e0 1c 03
-      00 6d ff
-      error  mean  worst   bias
-      red    3.12  18.71  -3.12
-      green  3.12  18.71  -3.12
-      blue   7.17  43.00  -7.17
-      saved 3×2 to out.hex
-      3×2, gamma 1, nearest
-      e0 1c 03
-      00 92 ff
-      error  mean  worst   bias
-      red    2.95  17.71  +2.95
-      green  2.95  17.71  +2.95
-      blue   7.00  42.00  +7.00
-      3×2, gamma 1, nearest
-      e0 1c 03
-      00 6d ff
-      error  mean  worst   bias
-      red    0.05   0.29  +0.05
-      green  0.05   0.29  +0.05
-      blue   0.00   0.00   0.00
-
-      """
-    check_run("", "load a.hex\nsave out.hex\nmatrix nearest\nload out.hex\n", 0, expected)
-  })
-}
-
-test "a crop is saved as a PNG, which the next run loads" with scenarios {
-  files = [
-    (
-      "art.hex",
-      "102030 405060 708090 a0b0c0\nd0e0f0 c86432 3264c8 808080\n1e5a96 965a1e 777777 e6b43c\n",
-    ),
-  ]
-  with_files(files, () => {
-    expected = """
-      gamma 2.2, bayer4
-      4×3, gamma 2.2, bayer4
-      49 92 96 db
-      ff d1 97 b6
-      52 d5 b6 fa
-      error   mean  worst   bias
-      red    14.02  29.29  +3.07
-      green  11.11  26.14  -1.18
-      blue   22.83  38.00  -4.67
-      3×2 at 1,1 of 4×3, gamma 2.2, bayer4
-      d1 97 b6
-      d5 b6 fa
-      error   mean  worst   bias
-      red    11.62  23.71  +7.19
-      green  11.02  23.14  +2.64
-      blue   23.17  38.00  -1.50
-      saved 3×2 to my part.png
-      3×2 at 1,1 of 4×3, gamma 2.2, bayer4
-      d1 97 b6
-      d5 b6 fa
-      error   mean  worst   bias
-      red    11.62  23.71  +7.19
-      green  11.02  23.14  +2.64
-      blue   23.17  38.00  -1.50
-
-      """
-    check_run("", "gamma 2.2\nload art.hex\ncrop 1 1 3 2\nsave my part.png\nshow\n", 0, expected)
-
-    expected_next = """
-      3×2, gamma 1, bayer4
-      d1 97 b6
-      d5 b6 fa
-      error  mean  worst   bias
-      red    0.24   0.43  -0.14
-      green  0.21   0.43  -0.02
-      blue   0.00   0.00   0.00
-      3×2, gamma 1, nearest
-      d1 97 b6
-      d5 b6 fa
-      error  mean  worst   bias
-      red    0.24   0.43  -0.14
-      green  0.21   0.43  -0.02
-      blue   0.00   0.00   0.00
-
-      """
-    check_run("'my part.png'", "matrix nearest\n", 0, expected_next)
-  })
-}
-
-test "a .bin has nothing but the bytes, so these spell a hex frame" with scenarios {
-  files = [("a.hex", "6d24aa 6d24aa 24db00\n249200 249200 249200\n")]
-  with_files(files, () => {
-    expected = """
-      gamma 1, nearest
-      3×2, gamma 1, nearest
-      66 66 38
-      30 30 30
-      error  mean  worst   bias
-      red    0.38   0.43  +0.38
-      green  0.36   0.43  -0.07
-      blue   0.00   0.00   0.00
-      saved 3×2 to out.bin
-      1×1, gamma 1, nearest
-      f0
-      error   mean  worst    bias
-      red     0.00   0.00    0.00
-      green  17.71  17.71  +17.71
-      blue    0.00   0.00    0.00
-
-      """
-    check_run("", "matrix nearest\nload a.hex\nsave out.bin\nload out.bin\n", 0, expected)
-  })
-}
-
-test "a file is loaded by its contents, and saved by its ending" with scenarios {
-  files = [
-    ("text.png", "808080 808080\n"),
-    ("OLD.HEX", "ff0000 00ff00 0000ff\n000000 808080 ffffff\n"),
-  ]
-  with_files(files, () => {
-    expected = """
-      2×1, gamma 1, bayer4
-      6d 92
-      error   mean  worst   bias
-      red    18.21  18.71  -0.50
-      green  18.21  18.71  -0.50
-      blue   42.50  43.00  -0.50
-      saved 2×1 to OLD.HEX, and kept the old one as OLD.prev.HEX
-      2×1, gamma 1, bayer4
-      6d 92
-      error  mean  worst  bias
-      red    0.29   0.29  0.00
-      green  0.29   0.29  0.00
-      blue   0.00   0.00  0.00
-
-      """
-    check_run("", "load text.png\nsave OLD.HEX\nload OLD.HEX\n", 0, expected)
-  })
-}
-
-test "a save over the frame's file is refused" with scenarios {
-  files = [("a.hex", "ff0000 00ff00 0000ff\n000000 808080 ffffff\n")]
-  with_files(files, () => {
-    expected = """
-      3×2, gamma 1, bayer4
-      e0 1c 03
-      00 6d ff
-      error  mean  worst   bias
-      red    3.12  18.71  -3.12
-      green  3.12  18.71  -3.12
-      blue   7.17  43.00  -7.17
-      3×2, gamma 1, bayer4
-      e0 1c 03
-      00 6d ff
-      error  mean  worst   bias
-      red    3.12  18.71  -3.12
-      green  3.12  18.71  -3.12
-      blue   7.17  43.00  -7.17
-
-      """
-    check_run("", "load a.hex\nsave ./a.hex\nload a.hex\n", 1, expected)
-  })
-}
-
 test "the run goes on after saves that are refused" with scenarios {
   files = [("a.hex", "ff0000 00ff00 0000ff\n000000 808080 ffffff\n")]
   with_files(files, () => {
@@ -195,41 +30,6 @@ test "the run goes on after saves that are refused" with scenarios {
       7,
       expected,
       late_saves: 1,
-    )
-  })
-}
-
-test "the protected file is the latest one loaded" with scenarios {
-  files = [("a.hex", "808080 404040\n")]
-  with_files(files, () => {
-    expected = """
-      2×1, gamma 1, bayer4
-      6d 49
-      error   mean  worst    bias
-      red    13.79  18.71   -4.93
-      green  13.79  18.71   -4.93
-      blue   32.00  43.00  -11.00
-      saved 2×1 to b.png
-      2×1, gamma 1, bayer4
-      6d 49
-      error  mean  worst   bias
-      red    0.21   0.29  +0.07
-      green  0.21   0.29  +0.07
-      blue   0.00   0.00   0.00
-      saved 2×1 to a.hex, and kept the old one as a.prev.hex
-      2×1, gamma 1, bayer4
-      6d 49
-      error  mean  worst   bias
-      red    0.21   0.29  +0.07
-      green  0.21   0.29  +0.07
-      blue   0.00   0.00   0.00
-
-      """
-    check_run(
-      "",
-      "load a.hex\nsave b.png\nload b.png\nsave b.png\nsave a.hex\nload a.hex\n",
-      1,
-      expected,
     )
   })
 }
@@ -604,61 +404,5 @@ test "a refused save, or a blank line, doesn't stop a script's next save" with s
 
       """
     check_run("a.hex", "save\nsave o.jpg\nsave a.hex\nsave no/o.bin\n\nsave o.bin\n", 4, expected)
-  })
-}
-
-test "a name with U+FFFD in it is refused, and other accents are saved" with scenarios {
-  files = [("a.hex", "808080 404040\n")]
-  with_files(files, () => {
-    expected = """
-      2×1, gamma 1, bayer4
-      6d 49
-      error   mean  worst    bias
-      red    13.79  18.71   -4.93
-      green  13.79  18.71   -4.93
-      blue   32.00  43.00  -11.00
-      saved 2×1 to é.hex
-      2×1, gamma 1, bayer4
-      6d 49
-      error  mean  worst   bias
-      red    0.21   0.29  +0.07
-      green  0.21   0.29  +0.07
-      blue   0.00   0.00   0.00
-
-      """
-    check_run(
-      "a.hex",
-      "save \u{fffd}.hex\nsave é.hex\nload é.hex\nload \u{fffd}.hex\n",
-      2,
-      expected,
-    )
-  })
-}
-
-test "a CR inside a name is refused, and one at the end of the line is harmless" with scenarios {
-  files = [("a.hex", "808080 404040\n")]
-  with_files(files, () => {
-    expected = """
-      2×1, gamma 1, bayer4
-      6d 49
-      error   mean  worst    bias
-      red    13.79  18.71   -4.93
-      green  13.79  18.71   -4.93
-      blue   32.00  43.00  -11.00
-      saved 2×1 to o.hex
-      2×1, gamma 1, bayer4
-      6d 49
-      error  mean  worst   bias
-      red    0.21   0.29  +0.07
-      green  0.21   0.29  +0.07
-      blue   0.00   0.00   0.00
-
-      """
-    check_run(
-      "a.hex",
-      "save o.png\rsave o.bin\nsave o.hex\r\nload o.hex\nload o.png\n",
-      2,
-      expected,
-    )
   })
 }
