@@ -4,6 +4,7 @@ import io
 import settings
 import system
 import extra/prompt
+import ./problems
 
 pub type History { has_failed: Bool }
 
@@ -32,7 +33,7 @@ pub fn History.add(edit self, line: Str) {
 }
 
 fn History.give_up(edit self, reason: Str) {
-  Log.line("dither: this session's history won't be saved: {system.unquoted_line(reason)}")
+  problems.report("this session's history won't be saved: {reason}")
   @has_failed = true
 }
 

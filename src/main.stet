@@ -1,8 +1,7 @@
 // The command line.
 import cli
-import io
-import system
 import ./history
+import ./problems
 import ./repl { ColorChoice }
 import ./session { Session }
 
@@ -33,5 +32,8 @@ fn run(options: Options) -> u8 {
 
 fn main() -> u8 {
   options = cli.read<Options>("dither") catch e { return cli.report(e) }
-  run(options) catch e { io.report(2, "dither: {system.unquoted_line("{e}")}") }
+  run(options) catch e {
+    problems.report("{e}")
+    2
+  }
 }

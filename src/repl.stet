@@ -1,13 +1,13 @@
 // The loops that read commands, from a person at a terminal or else from a script.
 import io
 import screen_io
-import system
 import terminal
 import extra/prompt
 import ./command as commands { MatrixChoice }
 import ./history { History }
 import ./keyboard { Utf8Keys }
 import ./presets { Preset }
+import ./problems
 import ./session { Session }
 import ./view { Screen }
 
@@ -117,7 +117,7 @@ fn run_plain_lines(edit session: Session, color: ColorChoice, author: Author) ->
 
     line = bytes.utf8_lossy()
     if not may_save and commands.is_save(line) {
-      Log.line("dither: an earlier line was refused, so this script saves nothing more")
+      problems.report("an earlier line was refused, so this script saves nothing more")
       continue
     }
 
@@ -153,7 +153,7 @@ fn run_line(edit session: Session, line: Str, color: ColorChoice) -> Outcome {
       else => :done
     }
   } catch e {
-    Log.line("dither: {system.unquoted_line("{e}")}")
+    problems.report("{e}")
     :refused
   }
 }
