@@ -36,22 +36,51 @@ pub fn run(edit session: Session, color: ColorChoice) -> u8 {
     Console.print("Colors are approximate here. If this terminal has 24-bit color, use --color on.")
   }
 
-  if not Terminal.is_terminal(:input) { return run_plain_lines(edit session, color, :script) }
-  run_prompt(edit session, color) catch terminal.NoTerminal(_) {
+  if Terminal.is_terminal(:input) {
+    run_at_terminal(edit session, color)
+  } else {
+    run_plain_lines(edit session, color, :script)
+  }
+}
+
+// Greets a person, who gets the prompt if their terminal can edit a line, and otherwise plain
+// lines.
+fn run_at_terminal(edit session: Session, color: ColorChoice) -> u8 {
+  var history = History()
+  earlier_lines = history.load()
+  has_editor = can_edit_lines()
+  Console.print(greeting(has_editor))
+  if not has_editor { return run_plain_lines(edit session, color, :person) }
+
+  run_prompt(edit session, color, edit history, earlier_lines) catch terminal.NoTerminal(_) {
+    // The terminal has gone since it was tried, so whatever is left has to be read without it.
     return run_plain_lines(edit session, color, :person)
   }
 
   0
 }
 
-fn run_prompt(edit session: Session, color: ColorChoice) {
+// Opens the terminal as the prompt would, and asks nothing.
+fn can_edit_lines() -> Bool {
+  terminal.prompt(_ => true) catch terminal.NoTerminal(_) { false }
+}
+
+table greeting(can_recall: Bool) -> Str {
+  true  => "Type help for the commands. Up recalls an earlier one, and Ctrl-D leaves."
+  false => "Type help for the commands. Ctrl-D leaves."
+}
+
+// Runs each line that's typed in the line editor, until the user leaves.
+fn run_prompt(
+  edit session: Session,
+  color: ColorChoice,
+  edit history: History,
+  take earlier_lines: List<Text>,
+) {
   // A line goes to the history first, so it's kept even if its command is refused or never ends.
-  claim before run_line(_, typed, _) { last History.add(_, typed) returned _ }
+  claim before run_line(_, typed, _, _) { last History.add(_, typed) returned _ }
 
-  var history = History()
-  var input = prompt.Input.new("dither> ", history.load())
-  Console.print(greeting(can_edit_lines()))
-
+  var input = prompt.Input.new("dither> ", earlier_lines)
   loop {
     entered = terminal.prompt(provider => with screen_io.ScreenIo = provider {
       with screen_io.ScreenIo = Utf8Keys {} { input.read() }
@@ -60,7 +89,7 @@ fn run_prompt(edit session: Session, color: ColorChoice) {
     match entered {
       :text(line) => {
         history.add(line)
-        match run_line(edit session, line, color) {
+        match run_line(edit session, line, color, may_save: true) {
           :done | :refused => {}
           :wants_menu => pick_matrix(edit session, edit input, color)
           :quit => return
@@ -70,15 +99,6 @@ fn run_prompt(edit session: Session, color: ColorChoice) {
       :eof => return
     }
   }
-}
-
-fn can_edit_lines() -> Bool {
-  terminal.prompt(_ => true) catch terminal.NoTerminal(_) { false }
-}
-
-table greeting(can_recall: Bool) -> Str {
-  true  => "Type help for the commands. Up recalls an earlier one, and Ctrl-D leaves."
-  false => "Type help for the commands. Ctrl-D leaves."
 }
 
 // For a custom matrix, this starts the next command for the user to finish, so that it's edited and
@@ -109,19 +129,14 @@ type Author = person | script
 // Runs every line of standard input, and returns 1 if any was refused, so that a script can tell.
 fn run_plain_lines(edit session: Session, color: ColorChoice, author: Author) -> u8 {
   // A script can't see that a line was refused, so it would go on to save the wrong picture.
-  claim before Session.save(_, _, _, _) { author is :person or were_only_saves_refused() }
+  claim before Session.save { author is :person or were_only_saves_refused() }
 
   var input = io.stdin(), exit_code: u8 = 0, may_save = true
   while input.read_line() is some(bytes) {
     invariant if may_save { author is :person or were_only_saves_refused() }
 
     line = bytes.utf8_lossy()
-    if not may_save and commands.is_save(line) {
-      problems.report("an earlier line was refused, so this script saves nothing more")
-      continue
-    }
-
-    match run_line(edit session, line, color) {
+    match run_line(edit session, line, color, may_save) {
       :done => {}
       :refused => {
         exit_code = 1
@@ -136,15 +151,28 @@ fn run_plain_lines(edit session: Session, color: ColorChoice, author: Author) ->
 }
 
 spec fn were_only_saves_refused() -> Bool {
-  every run_line(_, line, _) returned outcome { outcome is not :refused or commands.is_save(line) }
+  every run_line(_, line, _, _) returned outcome {
+    outcome is not :refused or commands.is_save(line)
+  }
 }
 
 type Outcome = done | refused | wants_menu | quit
 
-fn run_line(edit session: Session, line: Str, color: ColorChoice) -> Outcome {
+type LateSave {}
+
+LateSave is Shown {
+  fn text(self) -> Text {
+    "an earlier line was refused, so this script saves nothing more"
+  }
+}
+
+// Carries out a line, or else reports why it's refused.
+fn run_line(edit session: Session, line: Str, color: ColorChoice, may_save: Bool) -> Outcome {
   claim if result is :refused { identical(session, old session) }
 
   {
+    // This comes first, so that it's the reason whatever else is wrong with the save.
+    if not may_save and commands.is_save(line) { fail LateSave {} }
     command = commands.parse(line) else return :done
     session.run(command, current_screen(color))
     match command {

@@ -168,6 +168,14 @@ test "the greeting doesn't offer Up on a terminal that can't edit a line" with s
   })
 }
 
+test "a terminal that can't edit a line is told of a broken history too" with scenarios {
+  with_files(gray_file, () => {
+    app = start_command("TERM=dumb", has_terminal: true)
+    press(app, "gamma 2\r", "gamma 2, bayer4")
+    expect screen(app).starts_with("dither: this session's history won't be saved")
+  })
+}
+
 test "the greeting offers Up exactly where it recalls a command" with scenarios {
   terminal_kind = each("TERM=xterm", "TERM=vt100", "TERM=dumb", "TERM=", "NO_COLOR=1")
   has_piped_output = each(false, true)
