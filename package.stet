@@ -4,4 +4,5 @@ stet 55 sha384:26ddffcae810c9e652173bd82c143449b901fbec22662ef3d37be99e9c436ea6b
 limits src/main.stet
   may read anything
   may edit anything
-  only src/links, src/session, src/source may use system.any_path
+  only src/links, src/names, src/source may use system.any_path
+  only src/session may use src/names.FileName.path

@@ -1,10 +1,9 @@
 // The commands that a user types.
-import system
 import unicode
-import ./formats { Format }
 import ./gamma { Gamma }
 import ./grid { Area, Length, Offset }
 import ./matrix as matrices { Matrix }
+import ./names { Destination, FileName }
 import ./pixel { Channel }
 import ./png
 import ./presets { Preset }
@@ -41,8 +40,8 @@ pub fn MatrixChoice.matrix(self) -> Matrix {
 }
 
 pub type Command =
-  | load(Text)
-  | save(name: Text, format: Format)
+  | load(FileName)
+  | save(Destination)
   | show
   | matrix(MatrixChoice)
   | matrix_menu
@@ -53,23 +52,13 @@ pub type Command =
   | help
   | quit
 
-pub type InvalidCommand =
-  | unknown_verb(Text)
-  | unknown_matrix(Text)
-  | unknown_ending(Text)
-  | not_utf8(Text)
-  | line_break(Text)
-  | bad_operands(Verb)
+pub type InvalidCommand = unknown_verb(Text) | unknown_matrix(Text) | bad_operands(Verb)
 
 pub InvalidCommand is Shown {
   fn text(self) -> Text {
     match self {
       :unknown_verb(word) => "there's no command \"{word}\"; type help for a list"
       :unknown_matrix(name) => "there's no matrix \"{name}\"; type help for a list"
-      :unknown_ending(name) => "\"{name}\" has to end in .bin, .png or .hex"
-      :not_utf8(name) => "\"{name}\": a name has to be UTF-8, with no \u{fffd} (U+FFFD) in it"
-      :line_break(name) =>
-        "\"{name}\": a name can't have a line break in it; enter one command at a time"
       :bad_operands(verb) => "usage: {verb.usage()} ({verb.summary})"
     }
   }
@@ -78,7 +67,7 @@ pub InvalidCommand is Shown {
 // Returns none for a blank line.
 pub fn parse(line: Str) -> Command? {
   claim never panics
-  claim if succeeds and result is some(:save(_, _)) { is_save(line) }
+  claim if succeeds and result is some(:save(_)) { is_save(line) }
   claim if succeeds and result is some(:matrix(choice)) {
     first_word(line).0 == "matrix" and is_typed_as(choice, first_word(line).1)
   }
@@ -96,8 +85,8 @@ pub fn parse(line: Str) -> Command? {
     :matrix if operands.is_empty() => :matrix_menu
     :load | :save | :compare if operands.is_empty() => fail InvalidCommand.bad_operands(verb)
     :show | :help | :quit if not operands.is_empty() => fail InvalidCommand.bad_operands(verb)
-    :load => :load(file_name(operands))
-    :save => parse_save(operands)
+    :load => :load(FileName.typed(operands))
+    :save => :save(Destination.typed(operands))
     :show => :show
     :matrix => :matrix(parse_matrix(operands))
     :crop if operands == "off" => :crop(none)
@@ -117,18 +106,6 @@ pub fn is_save(line: Str) -> Bool { first_word(line).0 == "save" }
 fn first_word(text: Str) -> (Str, Str) {
   word = text.words().first() else ""
   (word, text.trim().trim_prefix(word).trim())
-}
-
-// In a Path, a few private-use characters stand for bytes that aren't UTF-8, unless they're
-// escaped.
-fn file_name(typed: Str) -> Text { system.decode_file_name(typed) }
-
-fn parse_save(name: Str) -> Command {
-  if name.has('\n') or name.has('\r') { fail InvalidCommand.line_break(name) }
-
-  // Bytes that weren't UTF-8 have all become U+FFFD, so there's no telling which name was meant.
-  if name.contains("\u{fffd}") { fail InvalidCommand.not_utf8(name) }
-  :save(file_name(name), Format.of_file(name) else fail InvalidCommand.unknown_ending(name))
 }
 
 fn is_name(text: Str) -> Bool { text.get(0) is some(first) and first.is_letter() }

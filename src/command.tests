@@ -1,7 +1,7 @@
 import random
 
 test "spaces around the words don't matter, but those in a file's name are kept" {
-  expect parse(" \tload  my art.hex ") == :load("my art.hex")
+  expect parse(" \tload  my art.hex ") == :load(FileName.typed("my art.hex"))
   expect parse(each("", " \t")) is none
 }
 

@@ -8,10 +8,6 @@ import ./preview { Preview }
 // Each is named for a file's ending.
 pub type Format = bin | png | hex
 
-pub fn Format.of_file(name: Str) -> Format? {
-  Format.from_name((try name.cut_last('.').1).lower_ascii())
-}
-
 pub fn Format.encode(self, preview: Preview) -> List<u8> {
   claim if self is :bin {
     succeeds and result == preview.samples.cells.map(sample => sample.byte)

@@ -1,6 +1,7 @@
 // The command line.
 import cli
 import ./history
+import ./names { FileName }
 import ./problems
 import ./repl { ColorChoice }
 import ./session { Session }
@@ -24,7 +25,7 @@ claim never uses files except [
 fn run(options: Options) -> u8 {
   var session = Session()
   if options.file is some(file) {
-    session.run(:load(file.text()), repl.current_screen(options.color))
+    session.run(:load(FileName.of_argument(file.text())), repl.current_screen(options.color))
   }
 
   repl.run(edit session, options.color)

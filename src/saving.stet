@@ -8,11 +8,6 @@ import ./source { Source }
 
 pub type Obstacle = is_source | copy_is_source | links_to_copy | cannot_copy(io.Error)
 
-pub fn copy_name(name: Str) -> Text {
-  (stem, ending) = name.cut_last('.')
-  "{stem}.prev.{ending else panic("a name with no ending has no format")}"
-}
-
 // Returns true if it kept an old file at `copy_path`.
 pub fn save(path: Path, copy_path: Path, contents: [u8], source: Source) -> Bool {
   claim before io.save(target, bytes, _) {

@@ -8,6 +8,7 @@ import ./frame as frames { Frame }
 import ./gamma as gammas { Gamma }
 import ./grid { Area }
 import ./matrix { Matrix }
+import ./names { Destination, FileName }
 import ./pixel { Channel, unpack }
 import ./png
 import ./preview { Preview }
@@ -51,7 +52,7 @@ pub Refusal is Shown {
 pub fn Session.run(edit self, command: Command, screen: Screen) {
   claim if fails { identical(self, old self) }
   claim if succeeds { is_carried_out(command, old self, self) }
-  claim if command is not :load(_) | :save(_, _) { succeeds == is_possible(command, old self) }
+  claim if command is not :load(_) | :save(_) { succeeds == is_possible(command, old self) }
 
   match command {
     :load(name) => {
@@ -71,7 +72,7 @@ pub fn Session.run(edit self, command: Command, screen: Screen) {
       @gamma = gamma
       @show_change(screen)
     }
-    :save(name, format) => @save(@loaded(), name, format)
+    :save(destination) => @save(@loaded(), destination)
     :show => @show(@loaded(), [@matrix], screen)
     :compare(left, right) => @show(@loaded(), [left else @matrix, right], screen)
     :error(channels) => @show_error_maps(@loaded(), channels, screen)
@@ -94,7 +95,7 @@ spec fn is_carried_out(command: Command, before: Session, after: Session) -> Boo
       and identical(after, Session { ..before, artwork })
     :matrix(matrix) => identical(after, Session { ..before, matrix })
     :gamma(gamma) => identical(after, Session { ..before, gamma })
-    :save(_, _) | :show | :compare(_, _) | :error(_) | :help | :matrix_menu | :quit =>
+    :save(_) | :show | :compare(_, _) | :error(_) | :help | :matrix_menu | :quit =>
       identical(after, before)
   }
 }
@@ -103,16 +104,13 @@ spec fn is_carried_out(command: Command, before: Session, after: Session) -> Boo
 spec fn is_possible(command: Command, session: Session) -> Bool {
   match command {
     :crop(some(area)) => session.artwork is some(artwork) and artwork.frame.contains(area)
-    :crop(none) | :save(_, _) | :show | :compare(_, _) | :error(_) => session.artwork is not none
+    :crop(none) | :save(_) | :show | :compare(_, _) | :error(_) => session.artwork is not none
     :load(_) | :matrix(_) | :gamma(_) | :help | :matrix_menu | :quit => true
   }
 }
 
-// The name comes from the person at the keyboard, who may load or save wherever they can.
-fn typed_path(name: Str) -> Path { system.any_path(name) }
-
-fn read_artwork(name: Str) -> Artwork {
-  path = typed_path(name)
+fn read_artwork(name: FileName) -> Artwork {
+  path = name.path()
   {
     (source, contents) = sources.read(path)
     frame = if png.has_signature(contents) {
@@ -208,9 +206,9 @@ fn Session.show_error_maps(self, artwork: Artwork, channels: [Channel], screen: 
   view.print_errors([Panel { title: @matrix.name(), preview }], screen)
 }
 
-fn Session.save(self, artwork: Artwork, name: Str, format: Format) {
+fn Session.save(self, artwork: Artwork, destination: Destination) {
   claim before Format.encode(used, preview) {
-    used == format and is_preview_of(preview, artwork, @gamma, @matrix.matrix())
+    used == destination.format and is_preview_of(preview, artwork, @gamma, @matrix.matrix())
   }
 
   claim before saving.save(_, _, bytes, source) {
@@ -220,10 +218,10 @@ fn Session.save(self, artwork: Artwork, name: Str, format: Format) {
   claim if succeeds { saving.save returned _ }
   claim never uses files except [files.read, saving.save]
 
-  copy_name = saving.copy_name(name)
+  (name, copy_name) = (destination.name.text, destination.copy_name.text)
   is_kept = {
-    contents = format.encode(@preview(artwork, @matrix))
-    saving.save(typed_path(name), typed_path(copy_name), contents, artwork.source)
+    contents = destination.format.encode(@preview(artwork, @matrix))
+    saving.save(destination.name.path(), destination.copy_name.path(), contents, artwork.source)
   } catch e {
     fail match e {
       saving.Obstacle(:is_source) => Refusal.is_source(name)
