@@ -5,4 +5,4 @@ limits src/main.stet
   may read anything
   may edit anything
   only src/links, src/names, src/source may use system.any_path
-  only src/session may use src/names.FileName.path
+  only src/saving, src/session may use src/names.FileName.path

@@ -16,6 +16,9 @@ pub fn FileName.typed(name: Str) -> FileName { FileName { text: system.decode_fi
 // The system has already spelled a command line's names as Paths.
 pub fn FileName.of_argument(name: Str) -> FileName { FileName { text: name } }
 
+// For printing, so that no control character reaches the terminal.
+pub fn FileName.escaped(self) -> Text { "{system.unquoted_line(@text)}" }
+
 // The name comes from the person at the keyboard, who may load or save wherever they can.
 pub fn FileName.path(self) -> Path { system.any_path(@text) }
 

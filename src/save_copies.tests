@@ -71,6 +71,18 @@ test "a save whose copy can't be made is refused, and names the copy" with scena
   })
 }
 
+test "a refusal names the copy again only if the system spells it in another way" with scenarios {
+  (stem, spelled) =
+    each(("画 1", ""), ("a\"b", `"a\x22b.prev.bin": `), ("sub/./a", `"sub/a.prev.bin": `))
+  with_files([("a.hex", flag), ("{stem.replace("./", "")}.bin", "old")], () => {
+    write_file("{stem.replace("./", "")}.prev.bin/in the way", "")
+    check_refused(
+      "load a.hex\nsave {stem}.bin",
+      "can't keep the old file as \"{stem}.prev.bin\": {spelled}it's a folder",
+    )
+  })
+}
+
 test "a replaced .hex is kept, and loads again" with scenarios {
   reloaded = """
     3×2, gamma 1, bayer4

@@ -1,6 +1,5 @@
 // What the user has loaded and chosen, and what each command does with it.
 import io
-import system
 import ./command as commands { Command, MatrixChoice }
 import ./dither { exact_level, is_within_a_step }
 import ./formats { Format }
@@ -12,7 +11,7 @@ import ./names { Destination, FileName }
 import ./pixel { Channel, unpack }
 import ./png
 import ./preview { Preview }
-import ./saving
+import ./saving { SaveRefusal }
 import ./source as sources { Source }
 import ./view { Panel, Screen }
 
@@ -28,22 +27,13 @@ pub type Session {
 
 pub fn Session.new() -> Session { Session {} }
 
-pub type Refusal =
-  | no_frame
-  | cannot_load(Text)
-  | cannot_save(Text)
-  | cannot_keep(copy_name: Text, reason: Text)
-  | is_source(Text)
-  | outside_frame(width: Size, height: Size)
+pub type Refusal = no_frame | cannot_load(Text) | outside_frame(width: Size, height: Size)
 
 pub Refusal is Shown {
   fn text(self) -> Text {
     match self {
       :no_frame => "no frame is loaded; type load FILE"
-      :cannot_load(message) | :cannot_save(message) => message
-      :cannot_keep(copy_name, reason) => "can't keep the old file as \"{copy_name}\": {reason}"
-      :is_source(name) =>
-        "\"{name}\" is the file that this frame was loaded from; choose another name"
+      :cannot_load(message) => message
       :outside_frame(width, height) => "that crop doesn't fit in the {width}×{height} frame"
     }
   }
@@ -211,36 +201,28 @@ fn Session.save(self, artwork: Artwork, destination: Destination) {
     used == destination.format and is_preview_of(preview, artwork, @gamma, @matrix.matrix())
   }
 
-  claim before saving.save(_, _, bytes, source) {
-    last Format.encode(_, _) returned bytes and identical(source, artwork.source)
+  claim before saving.save(used, bytes, source) {
+    used == destination
+      and last Format.encode(_, _) returned bytes
+      and identical(source, artwork.source)
   }
 
   claim if succeeds { saving.save returned _ }
   claim never uses files except [files.read, saving.save]
 
-  (name, copy_name) = (destination.name.text, destination.copy_name.text)
-  is_kept = {
-    contents = destination.format.encode(@preview(artwork, @matrix))
-    saving.save(destination.name.path(), destination.copy_name.path(), contents, artwork.source)
-  } catch e {
-    fail match e {
-      saving.Obstacle(:is_source) => Refusal.is_source(name)
-      saving.Obstacle(:copy_is_source) =>
-        Refusal.cannot_keep(copy_name, "this frame was loaded from it; choose another name")
-      saving.Obstacle(:links_to_copy) => Refusal.cannot_keep(copy_name, "\"{name}\" links to it")
-      saving.Obstacle(:cannot_copy(cause)) =>
-        Refusal.cannot_keep(copy_name, "{cause}".trim_prefix("\"{copy_name}\": "))
-      io.Error(_) => Refusal.cannot_save("{e}")
-      png.RefusedPng(_) => Refusal.cannot_save("\"{name}\": {e}")
-    }
+  contents = destination.format.encode(@preview(artwork, @matrix)) catch e {
+    fail SaveRefusal.cannot_encode(destination.name, e)
   }
 
-  saved = "saved {artwork.area.width}×{artwork.area.height} to {system.unquoted_line(name)}"
-  kept = if is_kept {
-    ", and kept the old one as {system.unquoted_line(copy_name)}"
+  is_kept = saving.save(destination, contents, artwork.source)
+  Console.print(describe_save(artwork.area, destination, is_kept))
+}
+
+fn describe_save(area: Area, destination: Destination, is_kept: Bool) -> Text {
+  saved = "saved {area.width}×{area.height} to {destination.name.escaped()}"
+  if is_kept {
+    "{saved}, and kept the old one as {destination.copy_name.escaped()}"
   } else {
-    ""
+    saved
   }
-
-  Console.print(saved + kept)
 }
