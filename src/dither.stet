@@ -26,8 +26,28 @@ pub spec fn exact_level(intensity: u8, channel: Channel, entry: Int, count: Int)
 
 // Compares level / top with intensity / 255. It's strict, so an intensity that is exactly a level,
 // such as black or white, has to stay there.
-pub spec fn is_within_a_step(level: Int, intensity: u8, channel: Channel) -> Bool {
+spec fn is_within_a_step(level: Int, intensity: u8, channel: Channel) -> Bool {
   -255 < 255 * level - intensity * channel.top < 255
+}
+
+// The entry that lies over a pixel, with the matrix tiled from the frame's top left corner. It's
+// kept apart from `Matrix.entry_at`, which the claims check against it.
+spec fn tiled_entry(matrix: Matrix, x: Int, y: Int) -> Int {
+  matrix.entries[y % matrix.side * matrix.side + x % matrix.side]
+}
+
+// True if `level` is the exact level for an intensity at this place in the whole frame, and is
+// within a step of it.
+pub spec fn is_right_level(
+  level: Int,
+  intensity: u8,
+  channel: Channel,
+  matrix: Matrix,
+  x: Int,
+  y: Int,
+) -> Bool {
+  level == exact_level(intensity, channel, tiled_entry(matrix, x, y), matrix.entries.size)
+    and is_within_a_step(level, intensity, channel)
 }
 
 fn dither_pixel(pixel: Pixel, entry: Int, count: Size) -> u8 {
@@ -49,20 +69,8 @@ pub fn dither(frame: Frame, matrix: Matrix) -> Grid<u8> {
   claim never panics
   claim result.width == frame.width and result.height == frame.height
   claim every y in 0..frame.height, x in 0..frame.width, channel: Channel {
-    is_within_a_step(
-      unpack(result.at(x, y)).level(channel),
-      frame.at(x, y).intensity(channel),
-      channel,
-    )
-  }
-
-  claim every y in 0..frame.height, x in 0..frame.width, channel: Channel {
-    unpack(result.at(x, y)).level(channel) == exact_level(
-      frame.at(x, y).intensity(channel),
-      channel,
-      matrix.entries[y % matrix.side * matrix.side + x % matrix.side],
-      matrix.entries.size,
-    )
+    level = unpack(result.at(x, y)).level(channel)
+    is_right_level(level, frame.at(x, y).intensity(channel), channel, matrix, x, y)
   }
 
   Grid.filled_by(frame.width, frame.height, (x, y) => {
@@ -73,10 +81,7 @@ pub fn dither(frame: Frame, matrix: Matrix) -> Grid<u8> {
 // What `dither` claims, for one pixel, so that a proof needn't search for that pixel's place.
 pub proof fn one_level(frame: Frame, matrix: Matrix, x: Int, y: Int, channel: Channel) {
   require 0 <= x < frame.width, 0 <= y < frame.height
-  claim unpack(dither(frame, matrix).at(x, y)).level(channel) == exact_level(
-    frame.at(x, y).intensity(channel),
-    channel,
-    matrix.entries[y % matrix.side * matrix.side + x % matrix.side],
-    matrix.entries.size,
-  )
+
+  spec level = unpack(dither(frame, matrix).at(x, y)).level(channel)
+  claim is_right_level(level, frame.at(x, y).intensity(channel), channel, matrix, x, y)
 }

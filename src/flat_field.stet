@@ -1,5 +1,5 @@
 // The proof that dithering keeps the average of a flat field. Nothing here runs.
-import ./dither { dither, exact_level, is_within_a_step, one_level }
+import ./dither { dither, exact_level, is_right_level, one_level }
 import ./frame { Frame }
 import ./grid { Grid }
 import ./matrix { Matrix }
@@ -56,7 +56,7 @@ proof fn flat_levels(frame: Frame, matrix: Matrix, channel: Channel, intensity: 
 
   spec rows = byte_rows(dither(frame, matrix))
   claim every y in 0..frame.height, x in 0..frame.width {
-    is_flat_level(unpack(rows[y][x]).level(channel), matrix, x, y, channel, intensity)
+    is_right_level(unpack(rows[y][x]).level(channel), intensity, channel, matrix, x, y)
   } by {
     flat_level(frame, matrix, x, y, channel, intensity)
   }
@@ -65,29 +65,11 @@ proof fn flat_levels(frame: Frame, matrix: Matrix, channel: Channel, intensity: 
 proof fn flat_level(frame: Frame, matrix: Matrix, x: Int, y: Int, channel: Channel, intensity: u8) {
   require 0 <= x < frame.width, 0 <= y < frame.height
   require every pixel in frame.cells { pixel.intensity(channel) == intensity }
-  claim is_flat_level(
-    unpack(dither(frame, matrix).at(x, y)).level(channel),
-    matrix,
-    x,
-    y,
-    channel,
-    intensity,
-  )
+
+  spec level = unpack(dither(frame, matrix).at(x, y)).level(channel)
+  claim is_right_level(level, intensity, channel, matrix, x, y)
 
   one_level(frame, matrix, x, y, channel)
-}
-
-spec fn is_flat_level(
-  level: Int,
-  matrix: Matrix,
-  x: Int,
-  y: Int,
-  channel: Channel,
-  intensity: u8,
-) -> Bool {
-  entry = matrix.entries[y % matrix.side * matrix.side + x % matrix.side]
-  level == exact_level(intensity, channel, entry, matrix.entries.size)
-    and is_within_a_step(level, intensity, channel)
 }
 
 proof fn scaled_sum_bounds(terms: [Int], low: Int, high: Int) {

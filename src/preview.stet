@@ -1,5 +1,5 @@
 // A dithered frame beside its input, and the error between them.
-import ./dither { dither, exact_level, is_within_a_step, one_level }
+import ./dither { dither, is_right_level, one_level }
 import ./frame { Frame }
 import ./grid { Area, Grid }
 import ./matrix { Matrix }
@@ -29,19 +29,14 @@ pub fn Preview.new(frame: Frame, matrix: Matrix, area: Area) -> Preview {
   claim every y in 0..area.height, x in 0..area.width, channel: Channel {
     input = result.samples.at(x, y).input.intensity(channel)
     level = unpack(result.samples.at(x, y).byte).level(channel)
-    entry = matrix.entries[(area.y + y) % matrix.side * matrix.side + (area.x + x) % matrix.side]
-    level == exact_level(input, channel, entry, matrix.entries.size)
-      and is_within_a_step(level, input, channel)
+    is_right_level(level, input, channel, matrix, area.x + x, area.y + y)
   }
 
   bytes = dither(frame, matrix)
   prove every y in 0..area.height, x in 0..area.width, channel: Channel {
-    unpack(bytes.at(area.x + x, area.y + y)).level(channel) == exact_level(
-      frame.at(area.x + x, area.y + y).intensity(channel),
-      channel,
-      matrix.entries[(area.y + y) % matrix.side * matrix.side + (area.x + x) % matrix.side],
-      matrix.entries.size,
-    )
+    input = frame.at(area.x + x, area.y + y).intensity(channel)
+    level = unpack(bytes.at(area.x + x, area.y + y)).level(channel)
+    is_right_level(level, input, channel, matrix, area.x + x, area.y + y)
   } by {
     one_level(frame, matrix, area.x + x, area.y + y, channel)
   }

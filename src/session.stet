@@ -1,7 +1,7 @@
 // What the user has loaded and chosen, and what each command does with it.
 import io
 import ./command as commands { Command, MatrixChoice }
-import ./dither { exact_level, is_within_a_step }
+import ./dither { is_right_level }
 import ./formats { Format }
 import ./frame as frames { Frame }
 import ./gamma as gammas { Gamma }
@@ -42,7 +42,10 @@ pub Refusal is Shown {
 pub fn Session.run(edit self, command: Command, screen: Screen) {
   claim if fails { identical(self, old self) }
   claim if succeeds { is_carried_out(command, old self, self) }
-  claim if command is not :load(_) | :save(_) { succeeds == is_possible(command, old self) }
+  claim if succeeds { is_possible(command, old self) }
+  claim if fails {
+    command is :load(_) | :save(_) or not is_possible(command, old self)
+  }
 
   match command {
     :load(name) => {
@@ -90,7 +93,7 @@ spec fn is_carried_out(command: Command, before: Session, after: Session) -> Boo
   }
 }
 
-// Whether a load or a save succeeds depends on its file too.
+// True if the session has what the command needs. A load or a save may still fail, for its file.
 spec fn is_possible(command: Command, session: Session) -> Bool {
   match command {
     :crop(some(area)) => session.artwork is some(artwork) and artwork.frame.contains(area)
@@ -149,10 +152,8 @@ spec fn is_preview_of(preview: Preview, artwork: Artwork, gamma: Gamma, matrix: 
       loaded = artwork.frame.at(area.x + x, area.y + y).intensity(channel)
       input = preview.samples.at(x, y).input.intensity(channel)
       level = unpack(preview.samples.at(x, y).byte).level(channel)
-      entry = matrix.entries[(area.y + y) % matrix.side * matrix.side + (area.x + x) % matrix.side]
       input == gammas.adjust(loaded, gamma)
-        and level == exact_level(input, channel, entry, matrix.entries.size)
-        and is_within_a_step(level, input, channel)
+        and is_right_level(level, input, channel, matrix, area.x + x, area.y + y)
     }
 }
 
