@@ -102,53 +102,72 @@ pub fn print_pictures(panels: [Panel], screen: Screen) {
   for from in 0..area.width by layout.strip_width {
     to = min(from + layout.strip_width, area.width)
     if layout.strip_width < area.width { Console.print("x = {area.x + from} to {area.x + to - 1}") }
-    print_strip(panels, from, to, layout.drawing, screen.palette)
+    print_strip(panels, Strip { from, to, drawing: layout.drawing, palette: screen.palette })
   }
 }
+
+// The columns `from..to` of each picture, and how they're drawn.
+data Strip { from: Int, to: Int, drawing: Drawing, palette: ColorSupport }
 
 // A longer row is printed a part at a time. A PNG of 2 KB can have one whose text takes gigabytes.
 const max_held_pixels = 65_536
 
-fn print_strip(panels: [Panel], from: Int, to: Int, drawing: Drawing, palette: ColorSupport) {
-  width = drawing.width(to - from)
-  if panels.size > 1 or panels[0].layer is :error(_) {
-    print_side_by_side(panels, width, (panel, edit line) => {
-      line += panel.title
-      panel.title.char_count()
-    })
-  }
+fn print_strip(panels: [Panel], strip: Strip) {
+  width = strip.drawing.width(strip.to - strip.from)
+  if panels.size > 1 or panels[0].layer is :error(_) { print_titles(panels, width) }
 
-  rows_per_line = if drawing is :half_block { 2 } else { 1 }
+  margins = left_margins(panels, width)
+  rows_per_line = if strip.drawing is :half_block { 2 } else { 1 }
   for y in 0..panels[0].preview.area.height by rows_per_line {
-    print_side_by_side(panels, width, (panel, edit line) => {
-      for start in from..to by max_held_pixels {
-        if start > from {
-          Stdout.write(replace(edit line, ""))
-          if drawing is :number(_) { line += " " }
-        }
-
-        line += panel.line(y, start, min(start + max_held_pixels, to), drawing, palette)
-      }
-
-      width
-    })
+    if strip.to - strip.from <= max_held_pixels {
+      print_row(panels, margins, y, strip)
+    } else {
+      print_long_row(panels, margins, y, strip)
+    }
   }
 }
 
-// Prints a line with a piece for each panel. `add` gives its width, since color codes take none.
-fn print_side_by_side(panels: [Panel], picture_width: Int, add: fn(Panel, edit Text) -> Int) {
-  var line = "", padding = 0
+fn print_titles(panels: [Panel], picture_width: Int) {
+  padded = panels[..panels.size - 1].map(panel => panel.title.pad_end(picture_width) + gap)
+  Console.print(padded.join("") + panels[panels.size - 1].title)
+}
+
+// Returns the spaces before each picture, which put it below its title.
+fn left_margins(panels: [Panel], picture_width: Int) -> List<Text> {
+  List.filled_by(panels.size, at => {
+    if at == 0 { return "" }
+    overhang = max(panels[at - 1].title.char_count() - picture_width, 0)
+    " ".repeat(overhang) + gap
+  })
+}
+
+fn print_row(panels: [Panel], margins: [Text], y: Int, strip: Strip) {
+  var line = ""
   for at, panel in panels {
-    if at > 0 { line += " ".repeat(padding) + gap }
-    width = add(panel, edit line)
-    padding = max(picture_width, panel.title.char_count()) - width
+    line += margins[at]
+    line += panel.draw(y, strip)
   }
 
   Console.print(line)
 }
 
-// Draws part of row `y`, and with half blocks, of the row below it too.
-fn Panel.line(self, y: Int, from: Int, to: Int, drawing: Drawing, palette: ColorSupport) -> Text {
+// Shows the same as `print_row`, without ever holding the whole line.
+fn print_long_row(panels: [Panel], margins: [Text], y: Int, strip: Strip) {
+  for at, panel in panels {
+    Stdout.write(margins[at])
+    for from in strip.from..strip.to by max_held_pixels {
+      if from > strip.from and strip.drawing is :number(_) { Stdout.write(" ") }
+      part = Strip { ..strip, from, to: min(from + max_held_pixels, strip.to) }
+      Stdout.write(panel.draw(y, part))
+    }
+  }
+
+  Console.print("")
+}
+
+// Draws the strip's part of row `y`, and with half blocks, of the row below it too.
+fn Panel.draw(self, y: Int, strip: Strip) -> Text {
+  Strip { from, to, drawing, palette } = strip
   samples = @preview.samples.row(y)[from..to]
   if drawing is :number(_) {
     return samples.map(sample => @layer.number(sample)).join(" ")
