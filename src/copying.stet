@@ -51,19 +51,22 @@ pub fn copy_file(from: Path, to: Path) {
 // Makes a hidden, private file, which inherits nothing from the one that it will replace.
 fn start_draft(folder: OpenFile, path: Path) -> OpenFile {
   name = path.name() else fail FsError.invalid
+  check_not_read_only(folder, name.bytes, path)
+  match Disk.draft(folder, name.bytes, :anything, 0o600) {
+    :ok(draft) => draft
+    :failed(reason) => fail reason
+  }
+}
 
-  // Such a draft would replace even a read-only file.
+// Fails if there's an earlier copy at `path` that this user may not write. A rename only needs the
+// right to write in the folder, so it would replace that file without complaint.
+fn check_not_read_only(folder: OpenFile, name: [u8], path: Path) {
   if io.stat_no_follow(path) is some(earlier) and earlier.kind is :file {
-    match FileControl.check_write_access_in(folder, name.bytes, true) {
+    match FileControl.check_write_access_in(folder, name, true) {
       :done => {}
       :failed(reason) => fail reason
       :unsupported => _ = io.open_to_write(path, create: false)
     }
-  }
-
-  match Disk.draft(folder, name.bytes, :anything, 0o600) {
-    :ok(draft) => draft
-    :failed(reason) => fail reason
   }
 }
 

@@ -20,6 +20,7 @@ const top_levels = Rgb {
   blue: F64(Channel.blue.top),
 }
 
+// `/` calls this to divide one Rgb by another, as in `of_levels`.
 pub fn Rgb.over(self, other: Rgb) -> Rgb {
   Rgb { red: @red / other.red, green: @green / other.green, blue: @blue / other.blue }
 }
