@@ -135,3 +135,48 @@ test "what another program saves while the copy is being made isn't lost" with s
     }
   })
 }
+
+// What another program may do to a file without replacing it.
+type Edit = overwrite | lengthen | shorten
+
+// The proof that a copy is whole is only for a file that doesn't change while it's read.
+test "a file that's edited while it's being copied is never kept as a mixture" with scenarios {
+  set_time_limit(120s)
+  edit_kind = each(Edit.all)
+  operation = each(1..=max_file_operations)
+  before = List.filled(70_000, u8('a'))  // This takes several reads.
+  after: List<u8> = match edit_kind {
+    :overwrite => List.filled(70_000, u8('b'))
+    :lengthen => List.filled(90_000, u8('b'))
+    :shorten => List.filled(5_000, u8('b'))
+  }
+
+  with_files(save_files, () => {
+    write_file("old.bin", before)
+    (result, was_in_time) = sim.pause_at_file_operation(
+      operation,
+      1m,
+      () => run_command("a.hex", input: "save old.bin"),
+      _ => {
+        if read_file_bytes("old.prev.bin") is not none { return false }
+        _ = tasks.sleep(1s)  // So that the edit has a later time than the file had.
+        on_disk(() => {
+          file = io.open_to_write("old.bin")
+          file.write_at(0, after)
+          file.resize(after.size)
+        })
+
+        true
+      },
+    )
+
+    if operation == max_file_operations { expect was_in_time is none }
+    kept = read_file_bytes("old.prev.bin")
+    if result.exit_code == 0 {
+      expect kept == if was_in_time == true { after } else { before }
+    } else {
+      expect read_file_bytes("old.bin") == after
+        and (kept is none or kept == before or kept == after)
+    }
+  })
+}
