@@ -69,6 +69,7 @@ proof fn flat_level(frame: Frame, matrix: Matrix, x: Int, y: Int, channel: Chann
   spec level = unpack(dither(frame, matrix).at(x, y)).level(channel)
   claim is_right_level(level, intensity, channel, matrix, x, y)
 
+  // Any pixel gets the right level for its own intensity, and here they all have the same one.
   one_level(frame, matrix, x, y, channel)
 }
 
